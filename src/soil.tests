@@ -1,0 +1,61 @@
+fn plain_soil() -> Soil {
+  Soil { nitrogen: 500, potash: 500, weed_seeds: 300, pests: [150; 7] }
+}
+
+// Grows the crop for twenty weeks, and leaves the bed empty for the rest of the year.
+fn Soil.pass_year(edit self, crop: Crop?) {
+  for _ in 0..20 { @pass_week(crop, :mild) }
+  for _ in 0..32 { @pass_week(none, :cold) }
+}
+
+test "a favorite crop brings trouble years later" {
+  var soil = plain_soil(), losses = List<Int>()
+  for _ in 0..5 {
+    losses.push(soil.loss_to_pests(:nightshade))
+    soil.pass_year(Crop.potato)
+  }
+
+  expect losses == [1, 3, 12, 39, 53]
+  expect soil.loss_to_pests(:brassica) == 0
+}
+
+test "a rotation of four families keeps every pest down" {
+  var soil = plain_soil()
+  for _ in 0..10 {
+    for crop in [Crop.potato, Crop.pea, Crop.cabbage, Crop.onion] {
+      expect soil.loss_to_pests(crop.family) <= 1
+      soil.pass_year(crop)
+    }
+  }
+}
+
+test "two crops of one family feed the same pest" {
+  var soil = plain_soil()
+  soil.pass_week(Crop.radish, :mild)
+  soil.pass_week(Crop.kale, :mild)
+  expect soil.pests_of(:brassica) == 175 and soil.pests_of(:allium) == 148
+}
+
+test "cabbages use nitrogen, and peas and compost put it back" {
+  var soil = plain_soil()
+  soil.pass_year(Crop.cabbage)
+  expect soil.nitrogen == 340 and soil.potash == 440
+  expect soil.loss_to_hunger(:cabbage) == 24 and soil.loss_to_hunger(:pea) == 3
+  soil.pass_year(Crop.pea)
+  expect soil.nitrogen == 480 and soil.potash == 400
+  soil.spread_compost()
+  expect soil.nitrogen == 630 and soil.potash == 550
+  expect soil.loss_to_hunger(:cabbage) == 0
+}
+
+test "weeds that go to seed are worse next year, and pulled ones are fewer" {
+  var neglected = plain_soil(), tended = plain_soil()
+  for week in 0..30 {
+    neglected.pass_week(none, :mild)
+    tended.pass_week(none, :mild)
+    if week % 10 == 9 { tended.pull_weeds() }
+  }
+
+  expect neglected.weed_seeds > 300 and neglected.loss_to_weeds() == 78
+  expect tended.weed_seeds < 300 and tended.loss_to_weeds() == 0
+}
