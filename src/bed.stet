@@ -1,0 +1,152 @@
+// One bed: its soil, what grows in it now, and all that has grown in it before.
+import ./calendar { Week }
+import ./crops { Crop, Family, habit }
+import ./soil { Soil }
+import ./weather { Percent, Weather, kills }
+
+// A plant that bears every week holds this many flushes. Older ones rot.
+const flushes_held = 3
+
+pub type Setback = hunger | weeds | pests | drought
+
+// One crop's life in one bed.
+pub type Planting {
+  pub readonly crop: Crop,
+  pub readonly sown: Week,
+  pub readonly age: Size = 0,
+  pub readonly ripened: Size = 0,
+  pub readonly ripe: Size = 0,
+  pub readonly picked: Size = 0,
+  pub readonly rotted: Size = 0,
+  growing_weeks: Size = 0,
+  losses: [Size; 4] = [0; 4],  // for each setback, the sum of the percentages lost in those weeks
+}
+  claim @ripened == @ripe + @picked + @rotted
+
+// The share of the crop that this setback has cost so far.
+pub fn Planting.loss(self, setback: Setback) -> Percent {
+  if @growing_weeks == 0 { return 0 }
+  Percent.of(@losses[Int(setback)] / @growing_weeks) else panic("an average of percentages")
+}
+
+// The share of a perfect crop that's left after every setback.
+pub fn Planting.health(self) -> Percent {
+  var health: Percent = 100
+  for setback in Setback.all { health = health * (100 - @loss(setback)) / 100 }
+  health
+}
+
+// Whether any more will ripen.
+pub fn Planting.has_more_to_come(self) -> Bool {
+  @age < habit(@crop).ripens + habit(@crop).flushes - 1
+}
+
+fn Planting.suffer(edit self, soil: Soil, weather: Weather) {
+  @growing_weeks += 1
+  for setback in Setback.all {
+    @losses[Int(setback)] += match setback {
+      :hunger => soil.loss_to_hunger(@crop)
+      :weeds => soil.loss_to_weeds()
+      :pests => soil.loss_to_pests(@crop.family)
+      :drought => weather.thirst
+    }
+  }
+}
+
+// Lets all but `kept` of the ripe portions rot, and returns how many did.
+fn Planting.rot(edit self, kept: Size) -> Size {
+  lost = max(@ripe - kept, 0)
+  @ripe -= lost
+  @rotted += lost
+  lost
+}
+
+// Ages the plant by a week, and returns how many portions rotted on it.
+fn Planting.grow(edit self, soil: Soil, weather: Weather) -> Size {
+  is_bearing = @has_more_to_come()
+  @age += 1
+  if not is_bearing { return 0 }
+  if weather.is_growing { @suffer(soil, weather) }
+  if @age < habit(@crop).ripens { return 0 }
+
+  flush = (habit(@crop).portions * @health()).ceil_div(100)
+  lost = @rot(flush * (flushes_held - 1))
+  @ripe += flush
+  @ripened += flush
+  lost
+}
+
+pub type Ending = finished | frozen | cleared
+
+pub data PastPlanting { planting: Planting, ending: Ending }
+
+// What went from a bed to the compost heap: ripe portions, and perhaps the plant itself.
+pub data Waste { crop: Crop, portions: Size, ending: Ending? }
+
+pub type Bed {
+  pub readonly soil: Soil,
+  pub readonly planting: Planting? = none,
+  pub readonly history: List<PastPlanting> = [],
+}
+  // Whatever is done to a bed, a pest multiplies only if its host was growing there.
+  claim every method {
+    every family: Family {
+      @soil.pests_of(family) <= (old self).soil.pests_of(family) or (old self).hosts(family)
+    }
+  }
+  // Nothing ripe is left behind on a plant that has gone.
+  claim every past in @history { past.planting.ripe == 0 }
+
+pub fn Bed.new(soil: Soil) -> Bed { Bed { soil } }
+
+pub spec fn Bed.hosts(self, family: Family) -> Bool {
+  @planting is some(planting) and planting.crop.family == family
+}
+
+pub fn Bed.ripe(self) -> Size { @planting?.ripe else 0 }
+
+pub fn Bed.weed(edit self) { @soil.pull_weeds() }
+
+pub fn Bed.spread_compost(edit self) { @soil.spread_compost() }
+
+pub fn Bed.sow(edit self, crop: Crop, week: Week) {
+  require @planting is none
+
+  @soil.pull_weeds()
+  @planting = Planting { crop, sown: week }
+}
+
+fn Bed.uproot(edit self, ending: Ending) -> Waste {
+  var planting = @planting.take() else panic("the bed has a crop")
+  waste = Waste { crop: planting.crop, portions: planting.rot(0), ending }
+  @history.push(PastPlanting { planting, ending })
+  waste
+}
+
+pub fn Bed.clear(edit self) -> Waste {
+  require @planting is not none
+
+  @uproot(:cleared)
+}
+
+// Takes ripe portions, and pulls up the plant if that's the last of them.
+pub fn Bed.pick(edit self, portions: Size) -> Waste? {
+  require 0 < portions <= @ripe()
+  claim @ripe() == (old self).ripe() - portions
+
+  edit planting = @planting else panic("the bed has a crop")
+  planting.ripe -= portions
+  planting.picked += portions
+  if planting.ripe > 0 or planting.has_more_to_come() { return none }
+  @uproot(:finished)
+}
+
+pub fn Bed.pass_week(edit self, weather: Weather) -> Waste? {
+  @soil.pass_week(@planting?.crop, weather)
+  edit planting = @planting else return none
+  if kills(weather, planting.crop.hardiness) { return @uproot(:frozen) }
+
+  portions = planting.grow(@soil, weather)
+  if planting.age >= habit(planting.crop).lifespan() { return @uproot(:finished) }
+  if portions == 0 { none } else { Waste { crop: planting.crop, portions, ending: none } }
+}

@@ -1,0 +1,73 @@
+import random
+
+// Nothing holds a crop back in cold weather, so these tests see perfect yields.
+fn bed_of(crop: Crop) -> Bed {
+  var rng = random.new(1)
+  var bed = Bed(Soil.inherited(edit rng))
+  bed.sow(crop, 0)
+  bed
+}
+
+fn Bed.pass_weeks(edit self, weeks: Int, weather: Weather) -> List<Waste> {
+  var wastes = List<Waste>()
+  for _ in 0..weeks {
+    if @pass_week(weather) is some(waste) { wastes.push(waste) }
+  }
+
+  wastes
+}
+
+test "radishes ripen in four weeks, stand for three, and then rot" {
+  var bed = bed_of(:radish)
+  expect bed.pass_weeks(3, :cold).is_empty() and bed.ripe() == 0
+  expect bed.pass_weeks(1, :cold).is_empty() and bed.ripe() == 20
+  expect bed.pass_weeks(2, :cold).is_empty() and bed.ripe() == 20
+  expect bed.pass_week(:cold) == Waste { crop: :radish, portions: 20, ending: :finished }
+  expect bed.planting is none
+}
+
+test "picking the last portion frees the bed" {
+  var bed = bed_of(:radish)
+  _ = bed.pass_weeks(4, :cold)
+  expect bed.pick(15) is none
+  expect bed.pick(5) == Waste { crop: :radish, portions: 0, ending: :finished }
+  expect bed.planting is none and bed.history[0].planting.picked == 20
+}
+
+test "a zucchini holds three weeks of fruit, and bears again once it's picked" {
+  var bed = bed_of(:zucchini)
+  expect bed.pass_weeks(9, :cold).is_empty() and bed.ripe() == 42
+  expect bed.pass_week(:cold) == Waste { crop: :zucchini, portions: 14, ending: none }
+  expect bed.pick(42) is none
+  expect bed.pass_week(:cold) is none and bed.ripe() == 14
+}
+
+test "every crop gives what the almanac says, and what isn't picked is reported as waste" {
+  crop = each(Crop.all)
+  var bed = bed_of(crop)
+  wastes = bed.pass_weeks(habit(crop).lifespan(), :cold)
+  expect bed.planting is none
+  expect wastes.sum(waste => waste.portions) == habit(crop).flushes * habit(crop).portions
+}
+
+test "frost kills by hardiness" {
+  var beans = bed_of(:bean), peas = bed_of(:pea), leeks = bed_of(:leek)
+  expect beans.pass_week(:frost)?.ending == :frozen
+  expect peas.pass_week(:frost) is none
+  expect peas.pass_week(:deep_freeze)?.ending == :frozen
+  expect leeks.pass_week(:deep_freeze) is none
+}
+
+test "weeds and drought cost part of the crop" {
+  var tended = bed_of(:carrot), weedy = bed_of(:carrot), parched = bed_of(:carrot)
+  for _ in 0..13 {
+    _ = tended.pass_week(:mild)
+    _ = weedy.pass_week(:mild)
+    _ = parched.pass_week(:drought)
+    tended.weed()
+    parched.weed()
+  }
+
+  expect parched.ripe() < weedy.ripe() < tended.ripe()
+  expect parched.planting?.loss(:drought) == 50
+}
