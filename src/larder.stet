@@ -1,0 +1,127 @@
+// The food that has been harvested, and a record of where each portion went. Only this module can
+// change either, so the rules about food are all claimed here.
+import ./calendar { Week }
+import ./crops { Crop, Preserve, fresh_weeks, preserve_for }
+
+// The family eats this many portions a week, if it has them.
+pub const appetite = 14
+
+pub data Portion { crop: Crop, good_through: Week, preserve: Preserve? = none }
+
+// What came into the larder in one week, and what left it.
+pub data Page {
+  picked: List<Crop> = [],
+  eaten: List<Portion> = [],
+  given: List<Portion> = [],
+  spoiled: List<Portion> = [],  // and composted
+}
+
+pub fn Page.is_bare(self) -> Bool { @eaten.is_empty() }
+
+pub type Larder {
+  pub readonly stored: List<Portion> = [],
+  pub readonly past: List<Page> = [],  // one for each week that has ended
+  pub readonly this_week: Page = Page {},
+}
+  // Every portion that was ever picked is stored, eaten, given away or composted, and no other is.
+  claim every crop in Crop.all {
+    count_of(@stored, crop) == @past.sum(page => gain(page, crop)) + gain(@this_week, crop)
+  }
+  // All that's stored is still good.
+  claim every portion in @stored { portion.good_through >= @past.size }
+  // Nothing was ever eaten after it had spoiled, or composted while it had another week in it.
+  claim every week, page in @past {
+    page.eaten.all(portion => portion.good_through >= week)
+      and page.spoiled.all(portion => portion.good_through <= week)
+  }
+  claim @this_week.eaten.is_empty() and @this_week.spoiled.is_empty()
+
+pub fn count_of(portions: [Portion], crop: Crop) -> Size {
+  portions.count(portion => portion.crop == crop)
+}
+
+fn gain(page: Page, crop: Crop) -> Int {
+  page.picked.count(picked => picked == crop)
+    - count_of(page.eaten, crop)
+    - count_of(page.given, crop)
+    - count_of(page.spoiled, crop)
+}
+
+pub fn Larder.new() -> Larder { Larder {} }
+
+pub fn Larder.week(self) -> Size { @past.size }
+
+pub fn Larder.add(edit self, crop: Crop, count: Size) {
+  claim @past == old @past
+  claim @this_week.picked == old @this_week.picked + List.filled(count, crop)
+  claim @stored
+    == old @stored
+      + List.filled(count, Portion { crop, good_through: @past.size + fresh_weeks(crop) - 1 })
+
+  portion = Portion { crop, good_through: @week() + fresh_weeks(crop) - 1 }
+  @stored.append(List.filled(count, portion))
+  @this_week.picked.append(List.filled(count, crop))
+}
+
+// Removes up to `limit` of the portions that are wanted, choosing those that will spoil first.
+fn take_soonest(
+  edit stored: List<Portion>,
+  limit: Size,
+  is_wanted: fn(Portion) -> Bool,
+) -> List<Portion> {
+  claim every crop in Crop.all {
+    count_of(old stored, crop) == count_of(stored, crop) + count_of(result, crop)
+  }
+
+  var taken = stored.filter(is_wanted)
+  stored.retain(portion => not is_wanted(portion))
+  taken.sort_by(portion => portion.good_through)
+  stored.append(taken.split_off(min(limit, taken.size)))
+  taken
+}
+
+pub fn Portion.is_fresh(self, crop: Crop) -> Bool { @crop == crop and @preserve is none }
+
+// Preserves up to `limit` fresh portions, and returns how many.
+pub fn Larder.preserve(edit self, crop: Crop, limit: Size) -> Size {
+  require preserve_for(crop) is not none
+
+  preserve = preserve_for(crop) else panic("the crop can be preserved")
+  good_through = @week() + preserve.weeks - 1
+  batch = take_soonest(edit @stored, limit, portion => portion.is_fresh(crop))
+  @stored.append(batch.map(portion => Portion { crop: portion.crop, good_through, preserve }))
+  batch.size
+}
+
+// Gives away up to `limit` portions, and returns how many.
+pub fn Larder.give(edit self, crop: Crop, limit: Size) -> Size {
+  gift = take_soonest(edit @stored, limit, portion => portion.crop == crop)
+  count = gift.size
+  @this_week.given.append(gift)
+  count
+}
+
+// Feeds the family, and composts whatever won't last until next week.
+pub fn Larder.end_week(edit self) -> Page {
+  claim @past == old @past + [result]
+
+  // The family goes short only if it has eaten all that there was.
+  claim result.eaten.size == min(appetite, old @stored.size)
+
+  // Nothing that was eaten would have outlasted anything that wasn't.
+  claim every eaten in result.eaten {
+    (every kept in @stored { eaten.good_through <= kept.good_through })
+      and (every lost in result.spoiled { eaten.good_through <= lost.good_through })
+  }
+
+  // The very same portions are all still there, each with the date that it had.
+  claim is_permutation(old @stored, result.eaten + result.spoiled + @stored)
+
+  week = @week()
+  var page = replace(edit @this_week, Page {})
+  page.eaten = take_soonest(edit @stored, appetite, _ => true)
+  page.spoiled = @stored.filter(portion => portion.good_through <= week)
+  @stored.retain(portion => portion.good_through > week)
+  @past.push(page)
+  page
+}

@@ -1,0 +1,53 @@
+test "an empty larder makes a bare week, and one portion doesn't" {
+  var larder = Larder()
+  expect larder.end_week().is_bare()
+  larder.add(:onion, 1)
+  expect not larder.end_week().is_bare()
+  expect larder.end_week().is_bare()
+}
+
+test "spinach is eaten before the onions that were picked earlier" {
+  var larder = Larder()
+  larder.add(:onion, 30)
+  larder.add(:spinach, 10)
+  page = larder.end_week()
+  expect count_of(page.eaten, :spinach) == 10 and count_of(page.eaten, :onion) == 4
+  expect larder.stored.size == 26
+}
+
+test "a glut is composted after its last good week" {
+  var larder = Larder()
+  larder.add(:zucchini, 40)
+  expect larder.end_week().spoiled.size == 0
+  expect larder.end_week().spoiled.size == 12
+  expect larder.end_week().is_bare()
+}
+
+test "the oldest portions are preserved, and then they're eaten last" {
+  var larder = Larder()
+  larder.add(:tomato, 20)
+  _ = larder.end_week()
+  larder.add(:tomato, 20)
+  expect larder.preserve(:tomato, 10) == 10
+  page = larder.end_week()
+  expect page.eaten.all(portion => portion == Portion { crop: :tomato, good_through: 2 })
+  expect page.spoiled.is_empty()
+  expect larder.stored.count(portion => portion.good_through == 40) == 10
+}
+
+test "a preserve can't be preserved again" {
+  var larder = Larder()
+  larder.add(:bean, 5)
+  expect larder.preserve(:bean, 10) == 5
+  expect larder.preserve(:bean, 10) == 0
+}
+
+test "a gift is of one crop, and leaves what keeps longest" {
+  var larder = Larder()
+  larder.add(:bean, 8)
+  larder.add(:pea, 3)
+  _ = larder.preserve(:bean, 5)
+  expect larder.give(:bean, 4) == 4
+  expect larder.stored.count(portion => portion.preserve == :salted) == 4
+  expect larder.give(:bean, 100) == 4 and larder.stored.size == 3
+}
