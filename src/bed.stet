@@ -41,6 +41,8 @@ pub fn Planting.has_more_to_come(self) -> Bool {
   @age < habit(@crop).ripens + habit(@crop).flushes - 1
 }
 
+pub fn Planting.has_just_ripened(self) -> Bool { @age == habit(@crop).ripens }
+
 fn Planting.suffer(edit self, soil: Soil, weather: Weather) {
   @growing_weeks += 1
   for setback in Setback.all {

@@ -1,0 +1,236 @@
+// The whole game: what the player may do in a weekend, and what happens in the week that follows.
+import random
+import ./bed { Bed, Waste }
+import ./calendar { Week }
+import ./compost { CompostHeap }
+import ./crops { Crop, Family, preserve_for }
+import ./larder { Larder, Page, count_of }
+import ./soil { Soil, seeding_cover }
+import ./weather { Weather, forecast }
+
+// The portions that an hour's work picks, and preserves.
+pub const basket_size = 20
+pub const batch_size = 20
+
+// A neighbor who's given this many portions in a week helps for an hour the next weekend.
+pub const generous_gift = 15
+
+const scraps_per_plant = 10
+
+pub type BedNumber = Int where 1 <= it <= 8
+pub type Count = Int where it >= 1
+
+pub type Job =
+  | sow(BedNumber, Crop)
+  | weed(BedNumber)
+  | compost(BedNumber)
+  | harvest(BedNumber)
+  | clear(BedNumber)
+  | preserve(Crop)
+  | give(Crop, Count?)  // none gives all that's fresh
+
+pub type Refusal =
+  | bed_in_use(BedNumber)
+  | out_of_season(Crop)
+  | no_weeds(BedNumber)
+  | no_compost
+  | bed_empty(BedNumber)
+  | nothing_ripe(BedNumber)
+  | cannot_preserve(Crop)
+  | none_fresh(Crop)
+  | none_stored(Crop)
+  | no_time(needed: Size)
+
+// Ripe portions that were never picked, and went from a bed to the compost heap.
+pub data Unpicked { week: Week, crop: Crop, portions: Size }
+
+pub type Game {
+  pub readonly seed: u32,
+  pub readonly beds: [Bed; 8],
+  pub readonly larder: Larder,
+  pub readonly heap: CompostHeap,
+  pub readonly unpicked: List<Unpicked> = [],
+  pub readonly hours_left: Size,
+}
+
+// A bed in which the last gardener sowed a crop some weeks ago.
+fn leave_crop(edit bed: Bed, crop: Crop, weeks_ago: Size) {
+  bed.sow(crop, -weeks_ago)
+  for _ in 0..weeks_ago { _ = bed.pass_week(:cold) }
+}
+
+pub fn Game.new(seed: u32) -> Game {
+  var rng = random.new(seed)
+  var beds = [Bed(Soil.inherited(edit rng)); 8]
+  for edit bed in beds[1..] { bed = Bed(Soil.inherited(edit rng)) }
+  leave_crop(edit beds[0], :leek, 37)
+  leave_crop(edit beds[1], :broccoli, 34)
+  Game {
+    seed,
+    beds,
+    larder: Larder(),
+    heap: CompostHeap.inherited(),
+    hours_left: forecast(seed, 0).hours,
+  }
+}
+
+pub fn Game.week(self) -> Size { @larder.week() }
+
+// The weather of the week that this weekend begins.
+pub fn Game.weather(self) -> Weather { forecast(@seed, @week()) }
+
+pub fn Game.bed(self, number: BedNumber) -> read Bed { @beds[number - 1] }
+
+pub fn Game.fresh_portions(self, crop: Crop) -> Size {
+  @larder.stored.count(portion => portion.is_fresh(crop))
+}
+
+pub fn Game.has_help(self) -> Bool {
+  @larder.past.last() is some(page) and page.given.size >= generous_gift
+}
+
+pub fn Game.hours_for(self, job: Job) -> Size {
+  match job {
+    :sow(number, _) | :weed(number) => if @bed(number).soil.weed_cover >= seeding_cover {
+      2
+    } else {
+      1
+    }
+    :compost(_) | :harvest(_) | :clear(_) | :preserve(_) => 1
+    :give(_, _) => 0
+  }
+}
+
+pub fn Game.refusal(self, job: Job) -> Refusal? {
+  match job {
+    :sow(number, _) if @bed(number).planting is not none => :bed_in_use(number)
+    :sow(_, crop) if not crop.can_be_sown(calendar.week_of_year(@week())) => :out_of_season(crop)
+    :weed(number) if @bed(number).soil.weed_cover == 0 => :no_weeds(number)
+    :compost(_) if @heap.barrows() == 0 => :no_compost
+    :harvest(number) | :clear(number) if @bed(number).planting is none => :bed_empty(number)
+    :harvest(number) if @bed(number).ripe() == 0 => :nothing_ripe(number)
+    :preserve(crop) if preserve_for(crop) is none => :cannot_preserve(crop)
+    :preserve(crop) | :give(crop, none) if @fresh_portions(crop) == 0 => :none_fresh(crop)
+    :give(crop, _) if count_of(@larder.stored, crop) == 0 => :none_stored(crop)
+    _ if @hours_for(job) > @hours_left => :no_time(@hours_for(job))
+    else => none
+  }
+}
+
+fn Game.compost_waste(edit self, week: Week, waste: Waste) {
+  @heap.add(waste.portions + if waste.ending is none { 0 } else { scraps_per_plant })
+  if waste.portions > 0 {
+    @unpicked.push(Unpicked { week, crop: waste.crop, portions: waste.portions })
+  }
+}
+
+fn Game.compost_weeds(edit self, number: BedNumber) {
+  @heap.add(@bed(number).soil.weed_cover / 10)
+  @beds[number - 1].weed()
+}
+
+fn Game.harvest(edit self, number: BedNumber) -> Size {
+  crop = @bed(number).planting?.crop else panic("the bed has a crop")
+  portions = min(@bed(number).ripe(), basket_size)
+  if @beds[number - 1].pick(portions) is some(waste) { @compost_waste(@week(), waste) }
+  @larder.add(crop, portions)
+  portions
+}
+
+// Does a job, and returns how many portions it picked, cleared, preserved or gave away.
+pub fn Game.work(edit self, job: Job) -> Size {
+  // A job that's refused changes nothing. Any other is paid for out of this weekend's hours.
+  claim fails == ((old self).refusal(job) is not none)
+  claim if fails { identical(self, old self) }
+  claim if succeeds { @hours_left == old @hours_left - (old self).hours_for(job) }
+  claim if succeeds and job is not :give(_, _) { @hours_left < old @hours_left }
+  claim @larder.past == old @larder.past
+
+  // Food enters the larder only by a harvest, and the bed loses just what the larder gains.
+  claim if succeeds and job is :harvest(number) {
+    (old self).bed(number).planting is some(planting)
+      and @bed(number).ripe() == planting.ripe - result
+      and @larder.this_week.picked
+        == old @larder.this_week.picked + List.filled(result, planting.crop)
+  } else {
+    @larder.this_week.picked == old @larder.this_week.picked
+  }
+
+  // No job adds to a pest.
+  claim every index in 0..8 {
+    every family: Family {
+      @beds[index].soil.pests_of(family) == (old @beds)[index].soil.pests_of(family)
+    }
+  }
+
+  if @refusal(job) is some(reason) { fail reason }
+  @hours_left -= @hours_for(job)
+  match job {
+    :sow(number, crop) => {
+      @compost_weeds(number)
+      @beds[number - 1].sow(crop, @week())
+    }
+    :weed(number) => @compost_weeds(number)
+    :compost(number) => {
+      @heap.take_barrow()
+      @beds[number - 1].spread_compost()
+    }
+    :harvest(number) => return @harvest(number)
+    :clear(number) => {
+      waste = @beds[number - 1].clear()
+      @compost_waste(@week(), waste)
+      return waste.portions
+    }
+    :preserve(crop) => return @larder.preserve(crop, batch_size)
+    :give(crop, count) => {
+      wanted = count else @fresh_portions(crop)
+      return @larder.give(crop, min(wanted, @larder.stored.size))
+    }
+  }
+
+  0
+}
+
+pub type BedNews = first_ripe(Crop) | wasted(Waste)
+
+pub data WeekReport { week: Week, page: Page, news: List<(BedNumber, BedNews)> }
+
+pub fn Game.end_week(edit self) -> WeekReport {
+  // The week goes on record, with nothing added to its harvest. It's bare just if nothing was
+  // stored.
+  claim @larder.past == old @larder.past + [result.page]
+  claim result.page.picked == old @larder.this_week.picked and @larder.this_week.picked.is_empty()
+  claim result.page.is_bare() == (old @larder.stored).is_empty()
+
+  // A pest multiplies only in a bed where its host is growing.
+  claim every index in 0..8 {
+    every family: Family {
+      @beds[index].soil.pests_of(family) <= (old @beds)[index].soil.pests_of(family)
+        or (old @beds)[index].hosts(family)
+    }
+  }
+
+  // Hours can't be saved up.
+  claim @hours_left == @weather().hours + Int(@has_help())
+
+  week = @week()
+  weather = @weather()
+  var news = List<(BedNumber, BedNews)>()
+  for number in 1..9 {
+    if @beds[number - 1].pass_week(weather) is some(waste) {
+      @compost_waste(week, waste)
+      news.push((number, :wasted(waste)))
+    }
+
+    if @bed(number).planting is some(planting) and planting.has_just_ripened() {
+      news.push((number, :first_ripe(planting.crop)))
+    }
+  }
+
+  page = @larder.end_week()
+  peelings = page.eaten.size / 4
+  @heap.add(page.spoiled.size + peelings)
+  @heap.pass_week(weather)
+  @hours_left = @weather().hours + Int(@has_help())
+  WeekReport { week, page, news }
+}

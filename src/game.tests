@@ -1,0 +1,116 @@
+// Its first three weeks are mild, so each has four hours.
+fn mild_game() -> Game {
+  var seed: u32 = 0
+  while [0, 1, 2].any(week => forecast(seed, week) != :mild) { seed += 1 }
+  Game(seed)
+}
+
+test "the last gardener left leeks, which feed nobody until they're picked" {
+  var game = mild_game()
+  expect game.bed(1).ripe() == 60 and game.end_week().page.is_bare()
+  expect game.work(:harvest(1)) == 20
+  expect game.end_week().page.eaten.size == 14
+  expect game.end_week().page.eaten.size == 6
+}
+
+test "a weekend's hours run out, and don't carry over" {
+  var game = mild_game()
+  for number in 3..=6 { _ = game.work(:sow(number, :pea)) }
+  expect game.work(:sow(7, :pea)) fails :no_time(1)
+  _ = game.end_week()
+  _ = game.end_week()
+  expect game.hours_left == 4
+}
+
+test "each job that makes no sense is refused with its reason" {
+  var game = mild_game()
+  expect game.work(:sow(1, :pea)) fails :bed_in_use(1)
+  expect game.work(:sow(3, :tomato)) fails :out_of_season(:tomato)
+  expect game.work(:weed(3)) fails :no_weeds(3)
+  expect game.work(:harvest(3)) fails :bed_empty(3)
+  expect game.work(:clear(3)) fails :bed_empty(3)
+  expect game.work(:harvest(2)) fails :nothing_ripe(2)
+  expect game.work(:preserve(:leek)) fails :cannot_preserve(:leek)
+  expect game.work(:preserve(:pea)) fails :none_fresh(:pea)
+  expect game.work(:give(:pea, none)) fails :none_fresh(:pea)
+  expect game.work(:give(:pea, 1)) fails :none_stored(:pea)
+  for _ in 0..2 { _ = game.work(:compost(3)) }
+  expect game.work(:compost(3)) fails :no_compost
+}
+
+test "a generous gift earns an hour of help the next weekend" {
+  count = each(14, 15)
+  var game = mild_game()
+  _ = game.work(:harvest(1))
+  expect game.work(:give(:leek, count)) == count
+  _ = game.end_week()
+  expect game.hours_left == if count == 15 { 5 } else { 4 }
+  _ = game.end_week()
+  expect game.hours_left == 4
+}
+
+test "an overgrown bed takes two hours to sow" {
+  var game = mild_game()
+  expect game.hours_for(:sow(3, :radish)) == 1
+  for _ in 0..30 { _ = game.end_week() }
+  expect game.hours_for(:sow(3, :radish)) == 2
+}
+
+type Move = work(Job) | wait(weeks: u8)
+
+// Counts the same portions twice: by the beds' own records, and by where they ended up.
+fn expect_all_accounted_for(game: Game) {
+  plantings = game.beds.flat_map(bed => bed.history.map(past => past.planting))
+    + game.beds.filter_map(bed => bed.planting)
+  pages = game.larder.past + [game.larder.this_week]
+  held = game.larder.stored + pages.flat_map(page => page.eaten + page.given + page.spoiled)
+  for crop in Crop.all {
+    grown = plantings.filter(planting => planting.crop == crop)
+    expect grown.sum(planting => planting.picked) == count_of(held, crop)
+    expect grown.sum(planting => planting.rotted)
+      == game.unpicked.filter(lost => lost.crop == crop).sum(lost => lost.portions)
+  }
+}
+
+test "whatever the player does, every portion that ripened is accounted for" (
+  seed: u32,
+  moves: List<Move>,
+) {
+  var game = Game(seed)
+  for move in moves {
+    match move {
+      :work(job) => _ = game.work(job) catch _ { 0 }
+      :wait(weeks) => for _ in 0..weeks % 16 { _ = game.end_week() }
+    }
+  }
+
+  expect_all_accounted_for(game)
+}
+
+// Most random jobs are refused, so this player keeps trying until the hours are gone.
+test "the same goes for years of busy weekends" {
+  seed = u32(each(0..10))
+  var game = Game(seed), rng = random.new(seed)
+  for _ in 0..5 * 52 {
+    for _ in 0..40 {
+      number = BedNumber(rng.between(1, 8))
+      crop = Crop.all[rng.below(Crop.all.size)]
+      job: Job = match rng.below(100) {
+        0..=24 => :sow(number, crop)
+        25..=59 => :harvest(number)
+        60..=89 => :preserve(crop)
+        90..=92 => :weed(number)
+        93..=95 => :compost(number)
+        96..=98 => :give(crop, rng.between(1, 30))
+        else => :clear(number)
+      }
+
+      _ = game.work(job) catch _ { 0 }
+    }
+
+    _ = game.end_week()
+  }
+
+  expect game.larder.past.count(page => not page.is_bare()) > 52
+  expect_all_accounted_for(game)
+}
