@@ -1,0 +1,106 @@
+// Reads a line that the player typed.
+import ./crops { Crop }
+import ./game { BedNumber, Count, Job }
+
+pub type Command =
+  | work(List<Job>)
+  | harvest_all
+  | next(weeks: Count)
+  | look
+  | inspect(BedNumber)
+  | soil
+  | larder
+  | almanac(Crop?)
+  | notebook(year: Count?)
+  | help
+  | quit
+
+pub type Mistake = unknown_verb | unknown_crop | no_such_bed | usage(Verb)
+
+pub table Verb | operands: Str | purpose: Str {
+  sow          | "CROP BED..." | "sow an empty bed (1 hour, or 2 if it's overgrown)"
+  weed         | "BED..."      | "pull the weeds (1 hour, or 2 if it's overgrown)"
+  compost      | "BED..."      | "spread a barrow of compost (1 hour)"
+  harvest      | "[BED...]"    | "pick a basket (1 hour); by itself, from each ripe bed"
+  clear        | "BED..."      | "pull up a crop and compost it (1 hour)"
+  preserve     | "CROP..."     | "preserve a batch, so that it keeps for months (1 hour)"
+  give         | "CROP [N]"    | "give a neighbor N portions, or all that's fresh"
+  next         | "[N]"         | "let a week pass, or up to N if nothing needs you"
+  look         | "[BED]"       | "see the garden, or one bed and its history"
+  soil         | ""            | "compare the beds' nutrients, weed seeds and pests"
+  larder       | ""            | "see what's stored, and how long it will last"
+  almanac      | "[CROP]"      | "read about the crops"
+  notebook     | "[YEAR]"      | "read a year's gluts, gaps and bed histories"
+  help         | ""            | "see this list"
+  quit         | ""            | "leave the garden"
+}
+
+pub fn Verb.usage(self) -> Text { "{@name} {@operands}".trim() }
+
+fn parse_crop(word: Str) -> Crop {
+  Crop.all.first_where(crop => word.strip_prefix(crop.name) is some("" | "s" | "es"))
+    else fail Mistake.unknown_crop
+}
+
+fn parse_bed(word: Str) -> BedNumber {
+  number = word.to_int() else fail Mistake.no_such_bed
+  BedNumber.of(number) else fail Mistake.no_such_bed
+}
+
+fn parse_count(verb: Verb, word: Str) -> Count {
+  number = word.to_int() else fail Mistake.usage(verb)
+  Count.of(number) else fail Mistake.usage(verb)
+}
+
+fn for_each_bed(words: [Str], job: fn(BedNumber) -> Job) -> Command {
+  :work(words.map(word => job(parse_bed(word))))
+}
+
+// The crop may come before the beds or after them.
+fn parse_sowing(words: [Str]) -> Command {
+  [name] = words.filter(word => word.to_int() is none) else fail Mistake.usage(:sow)
+  crop = parse_crop(name)
+  for_each_bed(words.filter(word => word != name), bed => :sow(bed, crop))
+}
+
+// An empty line looks at the garden.
+pub fn parse(line: Str) -> Command {
+  lowered = line.lower_ascii()
+  words = lowered.words().list()
+  first = words.first() else return :look
+  verb = if first == "n" { Verb.next } else { Verb.from_name(first) else fail Mistake.unknown_verb }
+  operands = words[1..]
+  match (verb, operands) {
+    (:sow, [_, _, ..]) => parse_sowing(operands)
+    (:weed, [_, ..]) => for_each_bed(operands, bed => :weed(bed))
+    (:compost, [_, ..]) => for_each_bed(operands, bed => :compost(bed))
+    (:harvest, []) => :harvest_all
+    (:harvest, _) => for_each_bed(operands, bed => :harvest(bed))
+    (:clear, [_, ..]) => for_each_bed(operands, bed => :clear(bed))
+    (:preserve, [_, ..]) => :work(operands.map(word => Job.preserve(parse_crop(word))))
+    (:give, [crop]) => :work([:give(parse_crop(crop), none)])
+    (:give, [crop, count]) => :work([:give(parse_crop(crop), parse_count(verb, count))])
+    (:next, []) => :next(1)
+    (:next, [weeks]) => :next(parse_count(verb, weeks))
+    (:look, []) => :look
+    (:look, [bed]) => :inspect(parse_bed(bed))
+    (:soil, []) => :soil
+    (:larder, []) => :larder
+    (:almanac, []) => :almanac(none)
+    (:almanac, [crop]) => :almanac(parse_crop(crop))
+    (:notebook, []) => :notebook(none)
+    (:notebook, [year]) => :notebook(parse_count(verb, year))
+    (:help, _) => :help
+    (:quit, []) => :quit
+    else => fail Mistake.usage(verb)
+  }
+}
+
+pub fn Mistake.message(self) -> Text {
+  match self {
+    :unknown_verb => "That isn't a command. For the list, type: help"
+    :unknown_crop => "That isn't a crop. For the list, type: almanac"
+    :no_such_bed => "The beds are numbered 1 to 8."
+    :usage(verb) => "Type it like this: {verb.usage()}"
+  }
+}
