@@ -2,6 +2,7 @@
 import unicode
 import ./calendar
 import ./crops { Appetite, Crop, fresh_weeks, habit, preserve_for, sowing_weeks }
+import ./wording { weeks }
 
 pub fn overview() -> Text {
   var rows: List<List<Text>> = [
@@ -33,8 +34,6 @@ table feeding(appetite: Appetite) -> Str {
   4..=6   => "needs some"
   7..=10  => "needs plenty of"
 }
-
-fn weeks(count: Int) -> Text { count.with_noun("week", "weeks") }
 
 pub fn entry(crop: Crop) -> Text {
   (first, last) = sowing_weeks(crop)

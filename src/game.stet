@@ -81,6 +81,15 @@ pub fn Game.weather(self) -> Weather { forecast(@seed, @week()) }
 
 pub fn Game.bed(self, number: BedNumber) -> read Bed { @beds[number - 1] }
 
+pub fn Game.numbers_where(self, is_wanted: fn(Bed) -> Bool) -> List<BedNumber> {
+  var numbers = List<BedNumber>()
+  for index, bed in @beds {
+    if is_wanted(bed) { numbers.push(index + 1) }
+  }
+
+  numbers
+}
+
 pub fn Game.fresh_portions(self, crop: Crop) -> Size {
   @larder.stored.count(portion => portion.is_fresh(crop))
 }

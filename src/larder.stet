@@ -40,7 +40,8 @@ pub fn count_of(portions: [Portion], crop: Crop) -> Size {
   portions.count(portion => portion.crop == crop)
 }
 
-fn gain(page: Page, crop: Crop) -> Int {
+// How many more portions of the crop the week left in the larder than it found there.
+pub fn gain(page: Page, crop: Crop) -> Int {
   page.picked.count(picked => picked == crop)
     - count_of(page.eaten, crop)
     - count_of(page.given, crop)
@@ -124,4 +125,20 @@ pub fn Larder.end_week(edit self) -> Page {
   @stored.retain(portion => portion.good_through > week)
   @past.push(page)
   page
+}
+
+// What will happen if nothing more is picked, preserved or given away.
+pub data Outlook { weeks_fed: Size, spoiling_this_week: List<Portion> }
+
+pub fn Larder.outlook(self) -> Outlook {
+  var left = @stored.sorted_by(portion => portion.good_through), weeks_fed: Size = 0
+  spoiling_this_week =
+    left[min(appetite, left.size)..].filter(portion => portion.good_through <= @week())
+  while not left.is_empty() {
+    left.remove_range(0, min(appetite, left.size))
+    weeks_fed += 1
+    left.retain(portion => portion.good_through >= @week() + weeks_fed)
+  }
+
+  Outlook { weeks_fed, spoiling_this_week }
 }

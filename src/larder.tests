@@ -51,3 +51,16 @@ test "a gift is of one crop, and leaves what keeps longest" {
   expect larder.stored.count(portion => portion.preserve == :salted) == 4
   expect larder.give(:bean, 100) == 4 and larder.stored.size == 3
 }
+
+test "the outlook comes true" (harvests: List<(Crop, u8, Bool)>) {
+  var larder = Larder()
+  for (crop, count, ends_week) in harvests.first_items(8) {
+    larder.add(crop, count)
+    if ends_week { _ = larder.end_week() }
+  }
+
+  outlook = larder.outlook()
+  pages = List.filled_by(outlook.weeks_fed + 1, _ => larder.end_week())
+  expect pages[0].spoiled == outlook.spoiling_this_week
+  expect pages.find_where(page => page.is_bare()) == outlook.weeks_fed
+}

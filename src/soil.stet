@@ -67,14 +67,14 @@ pub fn Soil.pass_week(edit self, crop: Crop?, weather: Weather) {
   for index in 0..@pests.size { @pests[index] = next_pests(@pests[index], host == index) }
 
   if not weather.is_growing {
-    @weed_cover = max(@weed_cover - 2, 0)
+    @weed_cover = max(@weed_cover - 1, 0)
     return
   }
 
   // The ground gives up a little of each nutrient by itself.
   @nitrogen = changed(@nitrogen, 1 - (crop?.nitrogen else 0))
   @potash = changed(@potash, 1 - (crop?.potash else 0))
-  @weed_cover = min(@weed_cover + 1 + @weed_seeds / 100, 100)
+  @weed_cover = min(@weed_cover + 2 + @weed_seeds / 150, 100)
   @weed_seeds =
     changed(@weed_seeds, if @weed_cover >= seeding_cover { 15 } else { -@weed_seeds / 80 })
 }

@@ -59,3 +59,9 @@ test "weeds that go to seed are worse next year, and pulled ones are fewer" {
   expect neglected.weed_seeds > 300 and neglected.loss_to_weeds() == 78
   expect tended.weed_seeds < 300 and tended.loss_to_weeds() == 0
 }
+
+test "weeds take over even the cleanest bed if it's left alone" {
+  var soil = Soil { ..plain_soil(), weed_seeds: 0 }
+  for week in 0..3 * 52 { soil.pass_week(none, weather.forecast(1, week)) }
+  expect soil.weed_seeds > 0
+}

@@ -1,0 +1,173 @@
+// The annual notebook: a year's gaps, its gluts, and what each bed has grown.
+import unicode
+import ./bed { Bed, Planting }
+import ./calendar { Month, describe_span, weeks_per_year }
+import ./crops { Crop, habit }
+import ./game { Count, Game }
+import ./larder { Page, appetite, count_of }
+import ./wording { life_story, weeks, wrapped }
+
+// A crop is a glut if this many portions of it were given away or composted in the year.
+const glut_size = 15
+
+// The pages of the year's weeks that have ended.
+fn ended_weeks(game: Game, year: Count) -> [Page] {
+  first = (year - 1) * weeks_per_year
+  game.larder.past[first..min(first + weeks_per_year, game.week())]
+}
+
+pub fn has_begun(game: Game, year: Count) -> Bool { year <= calendar.year_of(game.week()) }
+
+// The year's score, in which lower is better.
+pub fn bare_weeks(game: Game, year: Count) -> Size {
+  require has_begun(game, year)
+  claim result == game.larder.past[(year - 1) * 52..min(year * 52, game.larder.past.size)].count(
+    page => page.eaten.size == 0
+  )
+
+  ended_weeks(game, year).count(page => page.is_bare())
+}
+
+fn mark(page: Page) -> Str {
+  if page.is_bare() { "." } else if page.eaten.size < appetite { "+" } else { "#" }
+}
+
+fn table_chart(pages: [Page]) -> Text {
+  var months = ""
+  for month in Month.all {
+    months = months.pad_end(month.first_week - 1) + month.title[..3]
+  }
+
+  "{months}\n{pages.map(page => mark(page)).join("")}\n(# full, + something, . bare)"
+}
+
+// Each run of bare weeks, as its first and last week of the year.
+fn gaps(pages: [Page]) -> List<(Int, Int)> {
+  var runs = List<(Int, Int)>()
+  for index, page in pages {
+    if not page.is_bare() { continue }
+    if edit runs.last() is some(run) and run.1 == index {
+      run.1 += 1
+    } else {
+      runs.push((index + 1, index + 1))
+    }
+  }
+
+  runs
+}
+
+// What became of one crop in one year. `unpicked` rotted in the beds, and was composted too.
+data Account {
+  crop: Crop,
+  opening: Int,
+  picked: Int,
+  eaten: Int,
+  given: Int,
+  spoiled: Int,
+  unpicked: Int,
+}
+
+fn account(game: Game, year: Count, crop: Crop) -> Account {
+  earlier = game.larder.past[..(year - 1) * weeks_per_year]
+  var pages = copy ended_weeks(game, year)
+  if year == calendar.year_of(game.week()) { pages.push(game.larder.this_week) }
+  unpicked = game.unpicked.filter(lost => lost.crop == crop and calendar.year_of(lost.week) == year)
+  Account {
+    crop,
+    opening: earlier.sum(page => larder.gain(page, crop)),
+    picked: pages.sum(page => page.picked.count(picked => picked == crop)),
+    eaten: pages.sum(page => count_of(page.eaten, crop)),
+    given: pages.sum(page => count_of(page.given, crop)),
+    spoiled: pages.sum(page => count_of(page.spoiled, crop)),
+    unpicked: unpicked.sum(lost => lost.portions),
+  }
+}
+
+fn Account.stored(self) -> Int { @opening + @picked - @eaten - @given - @spoiled }
+
+fn Account.surplus(self) -> Int { @given + @spoiled + @unpicked }
+
+fn Account.figures(self) -> List<Int> {
+  [@opening, @picked, @eaten, @given, @spoiled, @stored(), @unpicked]
+}
+
+fn ledger(accounts: [Account]) -> Text {
+  headings: List<Text> = ["Carried", "Picked", "Eaten", "Given", "Spoiled", "Stored", "Unpicked"]
+  var rows: List<List<Text>> = [["Portions"] + headings]
+  for entry in accounts {
+    rows.push([entry.crop.name] + entry.figures().map(figure => "{figure}"))
+  }
+
+  totals = List.filled_by(headings.size, at => "{accounts.sum(entry => entry.figures()[at])}")
+  rows.push(["in all"] + totals)
+  unicode.format_table(rows, [unicode.Align.left] + headings.map(_ => unicode.Align.right))
+    + "(What spoiled, and what rotted unpicked, went on the compost heap.)"
+}
+
+// Whether the crop stood in its bed during the year.
+fn grew_in(planting: Planting, year: Count) -> Bool {
+  last_week = planting.sown + min(planting.age, habit(planting.crop).lifespan() - 1)
+  calendar.year_of(planting.sown) <= year <= calendar.year_of(last_week)
+}
+
+// The year's crops in full, and then the three years before it by name, to help with rotation.
+fn bed_history(number: Int, bed: Bed, year: Count) -> List<Text> {
+  var stories = bed.history
+    .filter(past => grew_in(past.planting, year))
+    .map(past => life_story(past.planting, past.ending))
+  if bed.planting is some(planting) and grew_in(planting, year) {
+    stories.push(life_story(planting, none))
+  }
+
+  if stories.is_empty() { stories.push("fallow") }
+  earlier = bed.history
+    .map(past => past.planting)
+    .filter(
+      planting => year - 3 <= calendar.year_of(planting.sown) < year and not grew_in(planting, year)
+    )
+  if not earlier.is_empty() {
+    stories.push(
+      "before that: " + earlier.reversed().map(planting => planting.crop.name).join(", ")
+    )
+  }
+
+  List.filled_by(stories.size, at => {
+    label = if at == 0 { "Bed {number}" } else { "" }
+    label.pad_end(7) + wrapped(stories[at], " ".repeat(9))
+  })
+}
+
+fn listing(title: Str, items: [Text]) -> Text {
+  wrapped("{title}: {if items.is_empty() { "none" } else { items.join(", ") }}.")
+}
+
+pub fn page(game: Game, year: Count) -> Text {
+  require has_begun(game, year)
+
+  pages = ended_weeks(game, year)
+  full = pages.count(week => week.eaten.size == appetite)
+  so_far = if pages.size < weeks_per_year { " so far" } else { "" }
+  accounts = Crop.all
+    .map(crop => account(game, year, crop))
+    .filter(entry => entry.figures().any(figure => figure > 0))
+  gluts =
+    accounts.filter(entry => entry.surplus() >= glut_size).sorted_by(entry => -entry.surplus())
+  var lines: List<Text> = [
+    "== Notebook for year {year}{so_far} ==",
+    "The table was bare for {bare_weeks(game, year)} of {weeks(pages.size)}, and full for {full}.",
+    table_chart(pages),
+    "",
+    listing("Gaps", gaps(pages).map(((first, last)) => describe_span(first, last))),
+    listing("Gluts", gluts.map(entry => "{entry.crop.name} ({entry.surplus()} too many)")),
+    "",
+    ledger(accounts),
+    "",
+  ]
+  for index, bed in game.beds { lines.append(bed_history(index + 1, bed, year)) }
+  if year > 1 {
+    scores = List.filled_by(year, index => "{bare_weeks(game, index + 1)}")
+    lines.append(["", listing("Bare weeks, year by year", scores)])
+  }
+
+  lines.join("\n")
+}

@@ -1,0 +1,150 @@
+// The pages that show the garden as it is now.
+import unicode
+import ./bed { Bed, Planting }
+import ./calendar
+import ./crops { Crop, Family, habit }
+import ./game { BedNumber, Game }
+import ./kitchen
+import ./larder { appetite }
+import ./soil { Level, Soil, enough, seeding_cover }
+import ./weather { kills }
+import ./wording { date, hours, life_story, notable_loss, portions, tally, weeks, wrapped }
+
+// A nutrient is called low once a hungry crop would clearly suffer.
+const low_level = enough - 100
+
+// The warning about weeds begins at this cover, which leaves at least a weekend to pull them.
+const flowering_cover = seeding_cover - 10
+
+fn weeks_left(planting: Planting) -> Int { habit(planting.crop).lifespan() - planting.age }
+
+fn progress(planting: Planting) -> Text {
+  to_wait = habit(planting.crop).ripens - planting.age
+  if to_wait > 0 { return "ripe in {weeks(to_wait)}" }
+  "{planting.ripe} ripe, {weeks(weeks_left(planting))} left"
+}
+
+fn troubles(soil: Soil) -> Text {
+  var found = List<Text>()
+  if soil.nitrogen < low_level { found.push("low N") }
+  if soil.potash < low_level { found.push("low K") }
+  worst = Family.all.max_by(family => soil.pests_of(family)) else panic("there are families")
+  if soil.loss_to_pests(worst) >= notable_loss { found.push(worst.pest) }
+  found.join(", ")
+}
+
+fn bed_row(number: BedNumber, bed: Bed) -> List<Text> {
+  cells: List<Text> = if bed.planting is some(planting) {
+    [planting.crop.name, progress(planting), "{planting.health()}%"]
+  } else {
+    ["-", bed.history.last().map(past => "was {past.planting.crop.name}") else "", ""]
+  }
+
+  ["{number}"] + cells + ["{bed.soil.weed_cover}%", troubles(bed.soil)]
+}
+
+// What the player will lose if this week passes with nothing more done.
+pub fn warnings(game: Game) -> List<Text> {
+  var found = List<Text>()
+  if game.larder.stored.is_empty() and game.beds.any(bed => bed.ripe() > 0) {
+    found.push("The table will be bare this week unless you harvest something.")
+  }
+
+  for index, bed in game.beds {
+    planting = bed.planting else continue
+    what = "the {planting.crop.name} in bed {index + 1}"
+    if kills(game.weather(), planting.crop.hardiness) {
+      found.push("This week's {game.weather().title} will kill {what}.")
+    } else if planting.ripe > 0 and weeks_left(planting) == 1 {
+      found.push("It's the last weekend to pick {what}.")
+    }
+  }
+
+  flowering = game.numbers_where(bed => flowering_cover <= bed.soil.weed_cover < seeding_cover)
+  if game.weather().is_growing and not flowering.is_empty() {
+    numbers = flowering.map(number => "{number}").join(", ")
+    found.push(
+      "Weeds are about to set seed in bed{if flowering.size > 1 { "s" } else { "" }} {numbers}."
+    )
+  }
+
+  spoiling = game.larder.outlook().spoiling_this_week
+  if not spoiling.is_empty() {
+    found.push("More than you can eat will spoil: {tally(spoiling)}.")
+  }
+
+  found
+}
+
+fn stock(game: Game) -> Text {
+  if game.larder.stored.is_empty() { return "empty" }
+  "{portions(game.larder.stored.size)}, food for {weeks(game.larder.outlook().weeks_fed)}"
+}
+
+pub fn garden(game: Game) -> Text {
+  help = if game.has_help() { ", with a neighbor's help" } else { "" }
+  var rows: List<List<Text>> = [["Bed", "Crop", "", "Health", "Weeds", "Soil"]]
+  for index, bed in game.beds { rows.push(bed_row(index + 1, bed)) }
+  var lines: List<Text> = [
+    "== {date(game.week())}: {game.weather().title}, {hours(game.hours_left)} to work{help} ==",
+    unicode.format_table(rows, [:right, :left, :left, :right, :right]).trim_end(),
+    "Larder: {stock(game)}. Compost: {game.heap.barrows().with_noun("barrow", "barrows")}.",
+  ]
+
+  in_season = Crop.all.filter(crop => crop.can_be_sown(calendar.week_of_year(game.week())))
+  if not in_season.is_empty() and game.beds.any(bed => bed.planting is none) {
+    lines.push(wrapped("To sow now: {in_season.map(crop => crop.name).join(", ")}."))
+  }
+
+  for warning in warnings(game) { lines.push(wrapped("! {warning}")) }
+  lines.join("\n")
+}
+
+// The player sees each level on a scale of 0 to 100.
+fn reading(level: Level) -> Text { "{level / 10}" }
+
+pub fn soil_survey(game: Game) -> Text {
+  var rows: List<List<Text>> = [
+    ["Bed"] + List.filled_by(game.beds.size, index => "{index + 1}"),
+    ["Nitrogen (N)"] + game.beds.map(bed => reading(bed.soil.nitrogen)),
+    ["Potash (K)"] + game.beds.map(bed => reading(bed.soil.potash)),
+    ["Weed seeds"] + game.beds.map(bed => reading(bed.soil.weed_seeds)),
+  ]
+  for family in Family.all {
+    losses = game.beds.map(bed => "{bed.soil.loss_to_pests(family)}%")
+    rows.push(["{family.pest} ({family.name})"] + losses)
+  }
+
+  unicode.format_table(rows, [unicode.Align.left] + game.beds.map(_ => unicode.Align.right))
+    + "Levels go up to 100, and crops go hungry below {reading(enough)}.\n"
+    + "Each pest's row is the share of a host crop that it would take today."
+}
+
+pub fn bed_page(number: BedNumber, bed: Bed) -> Text {
+  soil = bed.soil
+  pests = Family.all
+    .filter(family => soil.loss_to_pests(family) > 1)
+    .map(family => "{family.pest} {soil.loss_to_pests(family)}%")
+  var lines: List<Text> = [
+    "Bed {number}: " + (bed.planting.map(now => "{now.crop.name}, {progress(now)}.") else "empty."),
+    "Nitrogen {reading(soil.nitrogen)}, potash {reading(soil.potash)}, "
+      + "weed seeds {reading(soil.weed_seeds)}. Weeds cover {soil.weed_cover}%.",
+    "Pests: {if pests.is_empty() { "only traces" } else { pests.join(", ") }}.",
+  ]
+  for past in bed.history { lines.push("- {life_story(past.planting, past.ending)}") }
+  if bed.planting is some(planting) { lines.push("- {life_story(planting, none)}") }
+  lines.map(line => wrapped(line)).join("\n")
+}
+
+pub fn larder_page(game: Game) -> Text {
+  if game.larder.stored.is_empty() { return "The larder is empty." }
+  var shelves = Map<(Text, Int), Int>()
+  for portion in game.larder.stored.sorted_by(portion => portion.good_through) {
+    shelves.increment((kitchen.ingredient(portion), portion.good_through - game.week() + 1))
+  }
+
+  var rows: List<List<Text>> = [["Food", "Portions", "Good for"]]
+  for (name, life), count in shelves { rows.push([name, "{count}", weeks(life)]) }
+  unicode.format_table(rows, [:left, :right])
+    + "In all, {stock(game)}.\nThe family eats up to {appetite} a week, from the top of this list."
+}

@@ -1,0 +1,70 @@
+fn Game.wait(edit self, count: Int) {
+  for _ in 0..count { _ = @end_week() }
+}
+
+test "the first weekend" {
+  expect garden(Game(1)) == """
+    == Year 1, week 1 (March): mild, 4 hours to work ==
+    Bed  Crop                             Health  Weeds  Soil
+      1  leek      60 ripe, 5 weeks left    100%     0%
+      2  broccoli  ripe in 4 weeks          100%     0%
+      3  -                                           0%
+      4  -                                           0%
+      5  -                                           0%
+      6  -                                           0%
+      7  -                                           0%
+      8  -                                           0%
+    Larder: empty. Compost: 2 barrows.
+    To sow now: radish, onion, pea, spinach.
+    ! The table will be bare this week unless you harvest something.
+    """
+}
+
+test "the larder shows what will spoil, and so does a warning" {
+  var game = Game(1)
+  for _ in 0..3 { _ = game.work(:harvest(1)) }
+  expect warnings(game).is_empty()
+  game.wait(2)
+  expect warnings(game) == ["More than you can eat will spoil: 18 leek."]
+  expect larder_page(game) == """
+    Food  Portions  Good for
+    leek        32  1 week
+    In all, 32 portions, food for 1 week.
+    The family eats up to 14 a week, from the top of this list.
+    """
+}
+
+test "a crop's last weekend is announced" {
+  var game = Game(1)
+  game.wait(4)
+  expect warnings(game).has("It's the last weekend to pick the leek in bed 1.")
+  game.wait(1)
+  expect bed_page(1, game.bed(1)).ends_with("- leek (inherited): 0 picked; 60 rotted")
+}
+
+test "a killing frost is announced in time to pick" {
+  var seed: u32 = 0
+  while weather.forecast(seed, 30) != :frost { seed += 1 }
+  var game = Game(seed)
+  game.wait(17)
+  _ = game.work(:sow(3, :zucchini))
+  game.wait(13)
+  expect warnings(game).has("This week's frost will kill the zucchini in bed 3.")
+  expect game.work(:harvest(3)) > 0
+  game.wait(1)
+  expect game.bed(3).history[0].ending == :frozen
+}
+
+test "weeds never set seed without a warning" {
+  var game = Game(u32(each(0..20))), was_warned = false
+  while game.bed(3).soil.weed_cover < seeding_cover {
+    was_warned = warnings(game).any(warning => warning.starts_with("Weeds") and warning.has('3'))
+    game.wait(1)
+  }
+
+  expect was_warned
+}
+
+test "the soil survey has a row for each pest" {
+  expect soil_survey(Game(1)).contains(each(Family.all).pest)
+}
