@@ -1,6 +1,10 @@
 #!/bin/sh
-# Tries the built program, $PROGRAM, in an empty folder.
+# Plays the built program, $PROGRAM, in an empty folder.
 set -e
 
-"$PROGRAM" < /dev/null > out
-grep -q zucchini out
+printf 'harvest 1\nsow pea 3\nnext\nquit\n' | "$PROGRAM" --seed 1 > out
+grep -qF 'Week 1. You ate 14 portions: leek pie (7).' out
+
+# A line that isn't text, and one of a megabyte, are just mistakes.
+{ printf '\377\376\n'; head -c 1000000 /dev/zero | tr '\0' x; echo; } | "$PROGRAM" > out
+test "$(grep -c "That isn't a command" out)" = 2

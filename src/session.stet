@@ -1,0 +1,183 @@
+// Carries out the player's commands, and words the replies.
+import unicode
+import ./almanac
+import ./calendar
+import ./commands { Command, Verb }
+import ./crops { preserve_for, sowing_weeks }
+import ./game { BedNews, BedNumber, Count, Game, Job, Refusal, WeekReport, generous_gift }
+import ./kitchen
+import ./larder { appetite }
+import ./notebook
+import ./views
+import ./wording { hours, notable_loss, portions, tally, weeks, wrapped }
+import ./weather
+
+pub const welcome = """
+  Eight Vegetable Beds
+
+  Your family wants something homegrown to eat in every week of the year. You
+  have eight beds, a few hours each weekend, and soil that remembers every crop.
+  The last gardener left some leeks, so you might begin like this:
+
+    harvest 1
+    sow pea 3
+    next
+
+  Type help for all the commands, and almanac for the crops.
+  """
+
+fn help() -> Text {
+  rows: List<List<Text>> = Verb.all.map(verb => [verb.usage(), verb.purpose])
+  unicode.format_table(rows, []) + """
+
+    Name a bed or a crop twice to do the job twice. You can type n for next.
+    A basket holds {game.basket_size} portions, and a batch {game.batch_size}. The family eats up to {appetite} a week.
+    Give away {generous_gift} portions in a week, and a neighbor helps for an hour in the next.
+    Frost can come until week 12 and from week 31, and a deep freeze in winter.
+    A pest multiplies while its host family grows in a bed, so rotate your crops.
+    """
+}
+
+fn explain(refusal: Refusal, game: Game) -> Text {
+  match refusal {
+    :bed_in_use(number) => "Bed {number} is in use. Harvest it to the end, or clear it."
+    :out_of_season(crop) => {
+      (first, last) = sowing_weeks(crop)
+      "The time to sow {crop.name} is {calendar.describe_span(first, last)}."
+    }
+    :no_weeds(number) => "Bed {number} has no weeds."
+    :no_compost => "No compost is ready. The heap rots only in growing weather."
+    :bed_empty(number) => "Bed {number} is empty."
+    :nothing_ripe(number) => "Nothing is ripe in bed {number}."
+    :cannot_preserve(crop) => "There's no way to preserve {crop.name}."
+    :none_fresh(crop) => "There's no fresh {crop.name} in the larder."
+    :none_stored(crop) => "There's no {crop.name} in the larder."
+    :no_time(needed) => "The next job would take {hours(needed)}, and you have {game.hours_left}."
+  }
+}
+
+// Describes a job that has just been done, which moved `count` portions.
+fn describe(job: Job, count: Size, game: Game) -> Text {
+  match job {
+    :sow(number, crop) => {
+      ripens = calendar.week_of_year(game.week() + crops.habit(crop).ripens)
+      has_pests = game.bed(number).soil.loss_to_pests(crop.family) >= notable_loss
+      is_doomed = weather.kills(game.weather(), crop.hardiness)
+      "You sow {crop.name} in bed {number}, to ripen in {calendar.describe_span(ripens, ripens)}."
+        + (if has_pests { " The soil there is thick with {crop.family.pest}." } else { "" })
+        + (if is_doomed { " But this week's {game.weather().title} will kill it." } else { "" })
+    }
+    :weed(number) => "You weed bed {number}."
+    :compost(number) => "You spread compost on bed {number}."
+    :harvest(number) => {
+      bed = game.bed(number)
+      crop = game.larder.this_week.picked.last() else panic("something was just picked")
+      rest = if bed.planting is none { "which is now free" } else { "leaving {bed.ripe()}" }
+      "You pick {count} {crop.name} from bed {number}, {rest}."
+    }
+    :clear(number) if count > 0 => "You clear bed {number}, and compost {count} that were ripe."
+    :clear(number) => "You clear bed {number}."
+    :preserve(crop) => {
+      preserve = preserve_for(crop) else panic("the crop was just preserved")
+      "You put up {portions(count)} of {preserve.name} {crop.name}, good for {weeks(preserve.weeks)}."
+    }
+    :give(crop, _) => {
+      is_generous = game.larder.this_week.given.size >= generous_gift
+      "You give away {count} {crop.name}."
+        + if is_generous { " A neighbor will help next weekend." } else { "" }
+    }
+  }
+}
+
+// Does the jobs in order, and stops at one that's refused.
+fn work(edit game: Game, jobs: [Job]) -> Text {
+  var lines = List<Text>()
+  for job in jobs {
+    count = game.work(job) catch refusal {
+      lines.push(explain(refusal, game))
+      break
+    }
+
+    lines.push(wrapped(describe(job, count, game)))
+  }
+
+  lines.push("({hours(game.hours_left)} left)")
+  lines.join("\n")
+}
+
+fn describe_news(number: BedNumber, news: BedNews) -> Text {
+  match news {
+    :first_ripe(crop) => "The {crop.name} in bed {number} is ripe."
+    :wasted(waste) => {
+      plant = "The {waste.crop.name} in bed {number}"
+      lost = if waste.portions == 0 { "" } else { ", with {waste.portions} unpicked" }
+      match waste.ending {
+        none => "{plant} needs picking: {waste.portions} rotted."
+        some(:frozen) => "{plant} froze to death{lost}."
+        some(:finished | :cleared) => "{plant} is over{lost}."
+      }
+    }
+  }
+}
+
+fn describe_week(report: WeekReport) -> Text {
+  eaten = report.page.eaten
+  meals = if report.page.is_bare() {
+    "The table was bare."
+  } else {
+    "You ate {if eaten.size < appetite { "only " } else { "" }}{portions(eaten.size)}: {kitchen.menu(eaten)}."
+  }
+
+  var lines: List<Text> = [wrapped("Week {calendar.week_of_year(report.week)}. {meals}")]
+  if not report.page.spoiled.is_empty() {
+    lines.push(wrapped("  Spoiled and composted: {tally(report.page.spoiled)}.", "    "))
+  }
+
+  for (number, news) in report.news { lines.push("  {describe_news(number, news)}") }
+  lines.join("\n")
+}
+
+// Stops early at the end of the year, or when there's news or a warning.
+fn pass_weeks(edit game: Game, count: Count) -> Text {
+  var lines = List<Text>()
+  for _ in 0..count {
+    report = game.end_week()
+    lines.push(describe_week(report))
+    if calendar.week_of_year(game.week()) == 1 {
+      lines.append(["", notebook.page(game, calendar.year_of(report.week))])
+      break
+    }
+
+    if not report.news.is_empty() or not views.warnings(game).is_empty() { break }
+  }
+
+  (lines + ["", views.garden(game)]).join("\n")
+}
+
+pub fn reply(edit game: Game, command: Command) -> Text {
+  match command {
+    :work(jobs) => work(edit game, jobs)
+    :harvest_all => {
+      ripe = game.numbers_where(bed => bed.ripe() > 0)
+      if ripe.is_empty() { return "Nothing is ripe." }
+      work(edit game, ripe.map(number => Job.harvest(number)))
+    }
+    :next(count) => pass_weeks(edit game, count)
+    :look => views.garden(game)
+    :inspect(number) => views.bed_page(number, game.bed(number))
+    :soil => views.soil_survey(game)
+    :larder => views.larder_page(game)
+    :almanac(none) => almanac.overview()
+    :almanac(some(crop)) => almanac.entry(crop)
+    :notebook(wanted) => {
+      year = wanted else calendar.year_of(game.week())
+      if notebook.has_begun(game, year) {
+        notebook.page(game, year)
+      } else {
+        "Year {year} hasn't begun."
+      }
+    }
+    :help => help()
+    :quit => "You shut the garden gate."
+  }
+}
