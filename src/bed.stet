@@ -1,4 +1,5 @@
 // One bed: its soil, what grows in it now, and all that has grown in it before.
+import bytes { Bytes }
 import ./calendar { Week }
 import ./crops { Crop, Family, habit }
 import ./soil { Soil }
@@ -22,6 +23,8 @@ pub type Planting {
   losses: [Size; 4] = [0; 4],  // for each setback, the sum of the percentages lost in those weeks
 }
   claim @ripened == @ripe + @picked + @rotted
+
+pub Planting is Bytes
 
 // The share of the crop that this setback has cost so far.
 pub fn Planting.loss(self, setback: Setback) -> Percent {
@@ -98,6 +101,8 @@ pub type Bed {
   }
   // Nothing ripe is left behind on a plant that has gone.
   claim every past in @history { past.planting.ripe == 0 }
+
+pub Bed is Bytes
 
 pub fn Bed.new(soil: Soil) -> Bed { Bed { soil } }
 

@@ -1,9 +1,12 @@
 // The compost heap. Its amounts are in scraps, and a spoiled portion is one scrap.
+import bytes { Bytes }
 import ./weather { Weather }
 
 const scraps_per_barrow = 60
 
 pub type CompostHeap { fresh: Size, rotted: Size }
+
+pub CompostHeap is Bytes
 
 pub fn CompostHeap.inherited() -> CompostHeap {
   CompostHeap { fresh: scraps_per_barrow, rotted: 2 * scraps_per_barrow }

@@ -1,4 +1,5 @@
 // The whole game: what the player may do in a weekend, and what happens in the week that follows.
+import bytes { Bytes }
 import random
 import ./bed { Bed, Waste }
 import ./calendar { Week }
@@ -52,6 +53,8 @@ pub type Game {
   pub readonly unpicked: List<Unpicked> = [],
   pub readonly hours_left: Size,
 }
+
+pub Game is Bytes { is_saved = true }
 
 // A bed in which the last gardener sowed a crop some weeks ago.
 fn leave_crop(edit bed: Bed, crop: Crop, weeks_ago: Size) {

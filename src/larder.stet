@@ -1,5 +1,6 @@
 // The food that has been harvested, and a record of where each portion went. Only this module can
 // change either, so the rules about food are all claimed here.
+import bytes { Bytes }
 import ./calendar { Week }
 import ./crops { Crop, Preserve, fresh_weeks, preserve_for }
 
@@ -35,6 +36,8 @@ pub type Larder {
       and page.spoiled.all(portion => portion.good_through <= week)
   }
   claim @this_week.eaten.is_empty() and @this_week.spoiled.is_empty()
+
+pub Larder is Bytes
 
 pub fn count_of(portions: [Portion], crop: Crop) -> Size {
   portions.count(portion => portion.crop == crop)

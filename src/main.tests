@@ -1,7 +1,11 @@
 // These tests run the real main on a simulated machine.
-import server/scenarios { becomes_true, run_command, start_command }
+import server/scenarios {
+  CommandResult, becomes_true, check_all_or_nothing, read_file, run_command, start_command,
+}
 
-fn with_game(scene: fn()) { scenarios.run(main, autostart: false, scene) }
+fn with_game(scene: fn()) {
+  scenarios.run(main, autostart: false, files: [("letter", "Dear Ann")], scene)
+}
 
 test "each line is answered before the next is read" with scenarios {
   with_game(() => {
@@ -42,5 +46,58 @@ test "a reader that goes away ends the game with 141" with scenarios {
     process = start_command("")
     process.close_output()
     expect process.wait_for_exit(1m) == 141
+  })
+}
+
+test "a resumed game goes on just as an unbroken one would" with scenarios {
+  with_game(() => {
+    (before, after) =
+      ("harvest 1\nsow pea 3\nnext 3\ncompost 4\n", "harvest\nnext 3\nsoil\nnotebook\n")
+    unbroken = run_command("--seed 5", input: before + after).stdout
+    _ = run_command("plot --seed 5", input: before)
+    resumed = run_command("plot", input: after).stdout
+    expect resumed.starts_with("Welcome back")
+    expect unbroken.ends_with(resumed[resumed.find_bytes("You pick") else panic("a harvest")..])
+  })
+}
+
+test "a file that holds something else is left alone" with scenarios {
+  with_game(() => {
+    expect run_command("letter", input: "next\n") == CommandResult {
+      exit_code: 1,
+      stderr: "garden: that file is damaged, or isn't a saved game\n",
+    }
+
+    expect read_file("letter") == "Dear Ann"
+    _ = run_command("plot --seed 5")
+    expect run_command("plot --seed 6") == CommandResult {
+      exit_code: 2,
+      stderr: "garden: that file already has a game, with the seed 5\n",
+    }
+  })
+}
+
+test "of two players who share a file, the slower is stopped and the other loses nothing"
+    with scenarios {
+  with_game(() => {
+    _ = run_command("plot --seed 1")
+    players = [start_command("plot", has_terminal: true), start_command("plot", has_terminal: true)]
+    expect becomes_true(
+      1s,
+      () => players.all(player => player.terminal_output().contains("week 1")),
+    )
+    players[0].type_text("sow pea 3\nquit\n")
+    players[1].type_text("sow onion 3\nquit\n")
+    codes = players.map(player => player.wait_for_exit(1m) else panic("it has quit"))
+    expect codes.sorted() == [0, 1]
+    winner = if codes[0] == 0 { "pea" } else { "onion" }
+    expect run_command("plot", input: "look 3\n").stdout.contains("Bed 3: {winner}")
+  })
+}
+
+test "whatever fails, a move is saved whole or not at all" with scenarios {
+  with_game(() => {
+    _ = run_command("plot --seed 1")
+    check_all_or_nothing("plot", input: "sow pea 3\n", reads: ["plot"])
   })
 }

@@ -1,4 +1,5 @@
 // What a bed remembers from one crop to the next: its nutrients, weed seeds and pests.
+import bytes { Bytes }
 import random
 import ./crops { Appetite, Crop, Family }
 import ./weather { Percent, Weather }
@@ -26,6 +27,8 @@ pub type Soil {
   pub readonly weed_cover: Percent = 0,
   pests: [Pests; 7],  // by the position of the host family
 }
+
+pub Soil is Bytes
 
 // The soil as the last gardener left it, with one family grown too often.
 pub fn Soil.inherited(edit rng: random.Rng) -> Soil {
