@@ -77,6 +77,8 @@ fn take_soonest(
     count_of(old stored, crop) == count_of(stored, crop) + count_of(result, crop)
   }
 
+  claim stored.count(is_wanted) == (old stored).count(is_wanted) - result.size
+
   var taken = stored.filter(is_wanted)
   stored.retain(portion => not is_wanted(portion))
   taken.sort_by(portion => portion.good_through)
@@ -90,15 +92,36 @@ pub fn Portion.is_fresh(self, crop: Crop) -> Bool { @crop == crop and @preserve 
 pub fn Larder.preserve(edit self, crop: Crop, limit: Size) -> Size {
   require preserve_for(crop) is not none
 
+  // The only dates that change are those of this crop's portions that are now preserved.
+  claim every portion in @stored {
+    (old @stored).has(portion)
+      or (portion.crop == crop
+        and portion.preserve == preserve_for(crop)
+        and portion.preserve is some(kind)
+        and portion.good_through == @past.size + kind.weeks - 1)
+  }
+
+  // Only fresh portions are preserved, so no preserve gets a second life.
+  claim result == min(limit, (old @stored).count(portion => portion.is_fresh(crop)))
+  claim @stored.count(portion => portion.is_fresh(crop))
+    == (old @stored).count(portion => portion.is_fresh(crop)) - result
+
   preserve = preserve_for(crop) else panic("the crop can be preserved")
   good_through = @week() + preserve.weeks - 1
   batch = take_soonest(edit @stored, limit, portion => portion.is_fresh(crop))
-  @stored.append(batch.map(portion => Portion { crop: portion.crop, good_through, preserve }))
+  prove @stored.count(portion => portion.is_fresh(crop))
+    == (old @stored).count(portion => portion.is_fresh(crop)) - batch.size
+  jars = batch.map(portion => Portion { crop: portion.crop, good_through, preserve })
+  prove jars.count(portion => portion.is_fresh(crop)) == 0
+  @stored.append(jars)
   batch.size
 }
 
 // Gives away up to `limit` portions, and returns how many.
 pub fn Larder.give(edit self, crop: Crop, limit: Size) -> Size {
+  // Portions only move, each with the date that it had.
+  claim is_permutation(old @stored + old @this_week.given, @stored + @this_week.given)
+
   gift = take_soonest(edit @stored, limit, portion => portion.crop == crop)
   count = gift.size
   @this_week.given.append(gift)
