@@ -102,6 +102,11 @@ pub fn Larder.preserve(edit self, crop: Crop, limit: Size) -> Size {
   }
 
   // Only fresh portions are preserved, so no preserve gets a second life.
+  claim every portion in old @stored {
+    portion.is_fresh(crop)
+      or @stored.count(other => other == portion) >= (old @stored).count(other => other == portion)
+  }
+
   claim result == min(limit, (old @stored).count(portion => portion.is_fresh(crop)))
   claim @stored.count(portion => portion.is_fresh(crop))
     == (old @stored).count(portion => portion.is_fresh(crop)) - result
@@ -113,6 +118,7 @@ pub fn Larder.preserve(edit self, crop: Crop, limit: Size) -> Size {
     == (old @stored).count(portion => portion.is_fresh(crop)) - batch.size
   jars = batch.map(portion => Portion { crop: portion.crop, good_through, preserve })
   prove jars.count(portion => portion.is_fresh(crop)) == 0
+  prove every other in Crop.all { count_of(jars, other) == count_of(batch, other) }
   @stored.append(jars)
   batch.size
 }
