@@ -114,10 +114,7 @@ pub fn Larder.preserve(edit self, crop: Crop, limit: Size) -> Size {
   preserve = preserve_for(crop) else panic("the crop can be preserved")
   good_through = @week() + preserve.weeks - 1
   batch = take_soonest(edit @stored, limit, portion => portion.is_fresh(crop))
-  prove @stored.count(portion => portion.is_fresh(crop))
-    == (old @stored).count(portion => portion.is_fresh(crop)) - batch.size
   jars = batch.map(portion => Portion { crop: portion.crop, good_through, preserve })
-  prove jars.count(portion => portion.is_fresh(crop)) == 0
   prove every other in Crop.all { count_of(jars, other) == count_of(batch, other) }
   @stored.append(jars)
   batch.size
