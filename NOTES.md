@@ -7,6 +7,8 @@
   at all from the garden.
 - SPEC.md gives the game no end. It goes on for as long as the player likes, and each year is
   scored by itself.
+- SPEC.md doesn't ask for saving, but a game lasts for years. It's saved only if the player names a
+  file, and the program can reach no other.
 
 ## Rules that must always hold
 1. A pest in my soil multiplies only while a plant of its host family grows in that bed.
@@ -15,3 +17,32 @@
 4. No portion vanishes or appears: each is eaten, stored, given away or composted.
 5. I can't work more hours than the weekend has, and a job that's refused costs me nothing.
 6. A week is counted as bare only if we had nothing homegrown to eat, and then it always is.
+
+## Other rules
+- A year has 52 weeks and begins in March. Each week is a weekend's jobs, then the meals, then the
+  weather's work on the beds. The weekend's heading gives that weather, and is never wrong.
+- A weekend has 4 hours, or 3 if it's cold, 2 if it's wet or frosty, and 1 in a deep freeze.
+  Giving food away takes no time, and 15 portions in one week earn an extra hour in the next.
+- An hour picks up to 20 portions from one bed, or preserves up to 20 of one crop. Preserving and
+  giving take the portions that will spoil first. The larder has no limit.
+- A line with several jobs does them in order, and stops at the first that's refused.
+- `next N` stops early at the end of the year, at any news from a bed, and at any warning.
+- An empty line shows the garden. Capitals and plurals of crops are accepted.
+- A crop ripens after a fixed number of weeks, whatever the weather. Hunger, weeds, pests and
+  drought each take their average share of its growing weeks, one after another, so the shares can
+  add up to more than 100%.
+- A crop that bears every week holds three weeks' worth, and the rest rots. A bed is freed when its
+  last portion is picked, or when its plant dies or is cleared. What was ripe then is composted.
+- Growing weather is anything but cold, frost or a deep freeze. Only then do crops feed, weeds
+  grow, pests multiply and the compost heap rot.
+- A pest grows by 8% in a week with its host, and otherwise shrinks by 1.25%. It never dies out, and
+  takes at most 80% of a crop. Each bed starts with one pest that the last gardener encouraged.
+- Weeds cost a crop 1% for each point of cover above 20%. At 60% they set seed, and the bed takes 2
+  hours to weed or sow. Sowing weeds the bed too. More weed seeds make weeds grow faster.
+- Spoiled food, peelings, weeds and dead plants all feed the heap. A barrow adds 15 to each nutrient.
+  Legumes add nitrogen, and an empty bed slowly regains both.
+- The notebook calls a crop a glut if 15 or more portions of it were given away or composted in the
+  year. A bed's entry tells each crop's whole life, and then names the three years before, latest
+  first.
+- A file that isn't a sound saved game is never overwritten, and nor is one that another run has
+  changed. The program exits with 1 then, and with 2 if `--seed` differs from the saved game's.
