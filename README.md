@@ -12,6 +12,7 @@ grow too often brings trouble years later. A year's score is its bare weeks, and
     tmp/main --seed 1          # the same soil and weather every time
 
 Type one command on each line. `help` lists them all, and `almanac` describes the 17 crops.
+The weather sets your hours, and with seed 1 the first weekend has time for all of this:
 
     harvest 1                  pick a basket of the leeks that the last gardener left
     sow pea 3 4                sow peas in beds 3 and 4
