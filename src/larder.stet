@@ -58,6 +58,7 @@ pub fn Larder.week(self) -> Size { @past.size }
 pub fn Larder.add(edit self, crop: Crop, count: Size) {
   claim @past == old @past
   claim @this_week.picked == old @this_week.picked + List.filled(count, crop)
+  claim @this_week.given == old @this_week.given
   claim @stored
     == old @stored
       + List.filled(count, Portion { crop, good_through: @past.size + fresh_weeks(crop) - 1 })
@@ -78,6 +79,12 @@ fn take_soonest(
   }
 
   claim stored.count(is_wanted) == (old stored).count(is_wanted) - result.size
+  claim is_permutation(old stored, stored + result)
+  claim every taken in result {
+    is_wanted(taken) and every kept in stored {
+      not is_wanted(kept) or taken.good_through <= kept.good_through
+    }
+  }
 
   var taken = stored.filter(is_wanted)
   stored.retain(portion => not is_wanted(portion))
@@ -103,10 +110,31 @@ pub fn Larder.preserve(edit self, crop: Crop, limit: Size) -> Size {
 
   // Only fresh portions are preserved, so no preserve gets a second life.
   claim every portion in old @stored {
-    portion.is_fresh(crop)
-      or @stored.count(other => other == portion) >= (old @stored).count(other => other == portion)
+    portion.is_fresh(crop) or @stored.count_of(portion) >= (old @stored).count_of(portion)
   }
 
+  // Nothing that went into the batch would have outlasted a fresh portion that didn't.
+  claim every used in old @stored {
+    if @stored.count_of(used) < (old @stored).count_of(used) {
+      every kept in @stored {
+        not kept.is_fresh(crop) or used.good_through <= kept.good_through
+      }
+    }
+  }
+
+  // Each portion in the batch gets the preserve's whole life, and no other portion is copied.
+  claim every portion in @stored {
+    if portion.crop == crop
+        and portion.preserve == preserve_for(crop)
+        and portion.preserve is some(kind)
+        and portion.good_through == @past.size + kind.weeks - 1 {
+      @stored.count_of(portion) == (old @stored).count_of(portion) + result
+    } else {
+      @stored.count_of(portion) <= (old @stored).count_of(portion)
+    }
+  }
+
+  claim @past == old @past and @this_week == old @this_week
   claim result == min(limit, (old @stored).count(portion => portion.is_fresh(crop)))
   claim @stored.count(portion => portion.is_fresh(crop))
     == (old @stored).count(portion => portion.is_fresh(crop)) - result
@@ -116,6 +144,15 @@ pub fn Larder.preserve(edit self, crop: Crop, limit: Size) -> Size {
   batch = take_soonest(edit @stored, limit, portion => portion.is_fresh(crop))
   jars = batch.map(portion => Portion { crop: portion.crop, good_through, preserve })
   prove every other in Crop.all { count_of(jars, other) == count_of(batch, other) }
+  spec jar = Portion { crop, good_through, preserve }
+  prove jars == List.filled(batch.size, jar)
+  prove jars.count_of(jar) == batch.size and batch.count_of(jar) == 0
+  prove every portion: Portion {
+    (old @stored).count_of(portion) == @stored.count_of(portion) + batch.count_of(portion)
+  }
+
+  prove every portion: Portion { portion == jar or jars.count_of(portion) == 0 }
+  prove every portion: Portion { portion.is_fresh(crop) or batch.count_of(portion) == 0 }
   @stored.append(jars)
   batch.size
 }
@@ -124,6 +161,17 @@ pub fn Larder.preserve(edit self, crop: Crop, limit: Size) -> Size {
 pub fn Larder.give(edit self, crop: Crop, limit: Size) -> Size {
   // Portions only move, each with the date that it had.
   claim is_permutation(old @stored + old @this_week.given, @stored + @this_week.given)
+
+  // The gift is as large as was asked for, or all that there is, and it's what will spoil first.
+  claim result == min(limit, count_of(old @stored, crop))
+  claim (old @this_week.given).is_prefix_of(@this_week.given)
+  claim @this_week.given.size == old @this_week.given.size + result
+  claim every given in @this_week.given[old @this_week.given.size..] {
+    given.crop == crop
+      and every kept in @stored { kept.crop != crop or given.good_through <= kept.good_through }
+  }
+
+  claim @past == old @past and @this_week.picked == old @this_week.picked
 
   gift = take_soonest(edit @stored, limit, portion => portion.crop == crop)
   count = gift.size

@@ -64,3 +64,20 @@ test "the outlook comes true" (harvests: List<(Crop, u8, Bool)>) {
   expect pages[0].spoiled == outlook.spoiling_this_week
   expect pages.find_where(page => page.is_bare()) == outlook.weeks_fed
 }
+
+// Four fresh portions, which are stored out of order.
+fn shuffled_larder(crop: Crop) -> Larder {
+  stored = [3, 1, 4, 2].map(week => Portion { crop, good_through: week })
+  Larder { stored, this_week: Page { picked: List.filled(4, crop) } }
+}
+
+fn dates(portions: [Portion]) -> List<Week> {
+  portions.map(portion => portion.good_through).sorted()
+}
+
+test "a batch and a gift take what will spoil first, wherever it's stored" {
+  var preserving = shuffled_larder(:beet), giving = shuffled_larder(:beet)
+  expect preserving.preserve(:beet, 2) == 2 and dates(preserving.stored) == [3, 4, 25, 25]
+  expect giving.give(:beet, 2) == 2 and dates(giving.stored) == [3, 4]
+  expect dates(giving.this_week.given) == [1, 2]
+}
