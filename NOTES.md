@@ -24,7 +24,8 @@
 - A weekend has 4 hours, or 3 if it's cold, 2 if it's wet or frosty, and 1 in a deep freeze.
   Giving food away takes no time, and 15 portions in one week earn an extra hour in the next.
 - An hour picks up to 20 portions from one bed, or preserves up to 20 of one crop. Preserving and
-  giving take the portions that will spoil first. The larder has no limit.
+  giving take the portions that will spoil first. `give CROP N` chooses among the fresh and the
+  preserved, and `give CROP` takes all that's fresh and no preserve. The larder has no limit.
 - A line with several jobs does them in order, and stops at the first that's refused.
 - `next N` stops early at the end of the year, at any news from a bed, and at any warning.
 - An empty line shows the garden. Capitals and plurals of crops are accepted.

@@ -112,12 +112,22 @@ pub spec fn Bed.hosts(self, family: Family) -> Bool {
 
 pub fn Bed.ripe(self) -> Size { @planting?.ripe else 0 }
 
-pub fn Bed.weed(edit self) { @soil.pull_weeds() }
+pub fn Bed.weed(edit self) {
+  claim self == Bed { ..old self, soil: (old @soil).weeded() }
 
-pub fn Bed.spread_compost(edit self) { @soil.spread_compost() }
+  @soil.pull_weeds()
+}
+
+pub fn Bed.spread_compost(edit self) {
+  claim self == Bed { ..old self, soil: (old @soil).composted() }
+
+  @soil.spread_compost()
+}
 
 pub fn Bed.sow(edit self, crop: Crop, week: Week) {
   require @planting is none
+  claim @planting == Planting { crop, sown: week }
+  claim @soil == (old @soil).weeded() and @history == old @history
 
   @soil.pull_weeds()
   @planting = Planting { crop, sown: week }
@@ -130,8 +140,17 @@ fn Bed.uproot(edit self, ending: Ending) -> Waste {
   waste
 }
 
+// The bed is empty, and its history has one more entry than it had before.
+spec fn Bed.has_ended(self, before: Bed, planting: Planting, ending: Ending) -> Bool {
+  @planting is none and @history == before.history + [PastPlanting { planting, ending }]
+}
+
 pub fn Bed.clear(edit self) -> Waste {
   require @planting is not none
+  claim @soil == old @soil
+  claim old @planting is some(was)
+    and result == Waste { crop: was.crop, portions: was.ripe, ending: :cleared }
+    and @has_ended(old self, Planting { ..was, ripe: 0, rotted: was.rotted + was.ripe }, :cleared)
 
   @uproot(:cleared)
 }
@@ -140,6 +159,16 @@ pub fn Bed.clear(edit self) -> Waste {
 pub fn Bed.pick(edit self, portions: Size) -> Waste? {
   require 0 < portions <= @ripe()
   claim @ripe() == (old self).ripe() - portions
+  claim @soil == old @soil
+  claim if old @planting is some(was) {
+    picked = Planting { ..was, ripe: was.ripe - portions, picked: was.picked + portions }
+    if picked.ripe == 0 and not was.has_more_to_come() {
+      @has_ended(old self, picked, :finished)
+        and result == Waste { crop: was.crop, portions: 0, ending: :finished }
+    } else {
+      @planting == picked and @history == old @history and result is none
+    }
+  }
 
   edit planting = @planting else panic("the bed has a crop")
   planting.ripe -= portions

@@ -149,6 +149,42 @@ fn Game.harvest(edit self, number: BedNumber) -> Size {
   portions
 }
 
+// The larder as a job that moved `count` portions should leave it. The larder's own claims say what
+// each of these calls does.
+spec fn larder_after(job: Job, before: Game, count: Size) -> Larder {
+  var after = before.larder
+  match job {
+    :harvest(number) => if before.bed(number).planting is some(planting) {
+      after.add(planting.crop, count)
+    }
+    :preserve(crop) => if preserve_for(crop) is not none { _ = after.preserve(crop, 20) }
+    :give(crop, none) => _ = after.give_fresh(crop)
+    :give(crop, some(_)) => _ = after.give(crop, count)
+    :sow(_, _) | :weed(_) | :compost(_) | :clear(_) => {}
+  }
+
+  after
+}
+
+// The same for the beds, whose own claims say what these calls do.
+spec fn beds_after(job: Job, before: Game, count: Size) -> [Bed; 8] {
+  var after = before.beds
+  match job {
+    :sow(number, crop) => if after[number - 1].planting is none {
+      after[number - 1].sow(crop, before.week())
+    }
+    :weed(number) => after[number - 1].weed()
+    :compost(number) => after[number - 1].spread_compost()
+    :harvest(number) => if 0 < count <= after[number - 1].ripe() {
+      _ = after[number - 1].pick(count)
+    }
+    :clear(number) => if after[number - 1].planting is not none { _ = after[number - 1].clear() }
+    :preserve(_) | :give(_, _) => {}
+  }
+
+  after
+}
+
 // Does a job, and returns how many portions it picked, cleared, preserved or gave away.
 pub fn Game.work(edit self, job: Job) -> Size {
   // A job that's refused changes nothing. Any other is paid for out of this weekend's hours.
@@ -167,6 +203,24 @@ pub fn Game.work(edit self, job: Job) -> Size {
   } else {
     @larder.this_week.picked == old @larder.this_week.picked
   }
+
+  // An hour picks or preserves 20 portions, or all that there are.
+  claim if succeeds {
+    result == match job {
+      :harvest(number) => min((old self).bed(number).ripe(), 20)
+      :clear(number) => (old self).bed(number).ripe()
+      :preserve(crop) => min((old self).fresh_portions(crop), 20)
+      :give(crop, none) => (old self).fresh_portions(crop)
+      :give(crop, some(count)) => min(count, count_of(old @larder.stored, crop))
+      :sow(_, _) | :weed(_) | :compost(_) => 0
+    }
+  }
+
+  // A job does nothing else to the larder, the beds or the weather. Only a gift gives food away.
+  claim if succeeds { @larder == larder_after(job, old self, result) }
+  claim if succeeds { @beds == beds_after(job, old self, result) }
+  claim @seed == old @seed
+  claim job is :give(_, _) or @larder.this_week.given == old @larder.this_week.given
 
   // No job adds to a pest.
   claim every index in 0..8 {
@@ -194,10 +248,8 @@ pub fn Game.work(edit self, job: Job) -> Size {
       return waste.portions
     }
     :preserve(crop) => return @larder.preserve(crop, batch_size)
-    :give(crop, count) => {
-      wanted = count else @fresh_portions(crop)
-      return @larder.give(crop, min(wanted, @larder.stored.size))
-    }
+    :give(crop, none) => return @larder.give_fresh(crop)
+    :give(crop, some(count)) => return @larder.give(crop, min(count, @larder.stored.size))
   }
 
   0

@@ -49,6 +49,30 @@ test "a generous gift earns an hour of help the next weekend" {
   expect game.hours_left == 4
 }
 
+test "an hour preserves twenty portions, however many are fresh" {
+  var game = mild_game()
+  game.larder.add(:tomato, 45)
+  expect List.filled_by(3, _ => game.work(:preserve(:tomato))) == [20, 20, 5]
+  expect game.hours_left == 1
+}
+
+test "a gift takes no time, and is of no more than there is" {
+  var game = mild_game()
+  for _ in 0..3 { _ = game.work(:harvest(1)) }
+  _ = game.work(:sow(3, :pea))
+  expect game.hours_left == 0 and game.work(:give(:leek, Int.max_value())) == 60
+}
+
+test "giving all that's fresh leaves the preserves, even those that will spoil sooner" {
+  var game = mild_game()
+  game.larder.add(:carrot, 300)
+  _ = game.larder.preserve(:carrot, 300)
+  for _ in 0..18 { _ = game.end_week() }
+  game.larder.add(:carrot, 20)
+  expect game.work(:give(:carrot, none)) == 20
+  expect game.fresh_portions(:carrot) == 0 and game.larder.stored.size == 48
+}
+
 test "an overgrown bed takes two hours to sow" {
   var game = mild_game()
   expect game.hours_for(:sow(3, :radish)) == 1

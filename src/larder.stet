@@ -79,6 +79,7 @@ fn take_soonest(
   }
 
   claim stored.count(is_wanted) == (old stored).count(is_wanted) - result.size
+  claim result.size == min(limit, (old stored).count(is_wanted))
   claim is_permutation(old stored, stored + result)
   claim every taken in result {
     is_wanted(taken) and every kept in stored {
@@ -177,6 +178,24 @@ pub fn Larder.give(edit self, crop: Crop, limit: Size) -> Size {
   count = gift.size
   @this_week.given.append(gift)
   count
+}
+
+// Gives away all of the crop that's fresh, and returns how many portions that was.
+pub fn Larder.give_fresh(edit self, crop: Crop) -> Size {
+  claim @stored == (old @stored).filter(portion => not portion.is_fresh(crop))
+  claim @this_week.given
+    == old @this_week.given + (old @stored).filter(portion => portion.is_fresh(crop))
+  claim result == old @stored.size - @stored.size
+  claim @past == old @past and @this_week.picked == old @this_week.picked
+
+  gift = @stored.filter(portion => portion.is_fresh(crop))
+  @stored.retain(portion => not portion.is_fresh(crop))
+  prove every other in Crop.all {
+    count_of(old @stored, other) == count_of(@stored, other) + count_of(gift, other)
+  }
+
+  @this_week.given.extend(gift)
+  gift.size
 }
 
 // Feeds the family, and composts whatever won't last until next week.

@@ -48,6 +48,13 @@ pub fn Soil.pests_of(self, family: Family) -> Pests { @pests[Int(family)] }
 // Soil holds only so much, and can't give what it hasn't got.
 fn changed(level: Level, by: Int) -> Level { (level + by).clamp(0, max_level) }
 
+pub spec fn Soil.weeded(self) -> Soil { Soil { ..self, weed_cover: 0 } }
+
+// A barrow adds 15 to each nutrient, on the player's scale of 0 to 100.
+pub spec fn Soil.composted(self) -> Soil {
+  Soil { ..self, nitrogen: min(@nitrogen + 150, 1000), potash: min(@potash + 150, 1000) }
+}
+
 pub fn Soil.spread_compost(edit self) {
   @nitrogen = changed(@nitrogen, nutrients_per_barrow)
   @potash = changed(@potash, nutrients_per_barrow)
