@@ -259,12 +259,36 @@ pub type BedNews = first_ripe(Crop) | wasted(Waste)
 
 pub data WeekReport { week: Week, page: Page, news: List<(BedNumber, BedNews)> }
 
+spec fn larder_after_week(before: Larder) -> Larder {
+  var after = before
+  _ = after.end_week()
+  after
+}
+
+spec fn bed_after_week(before: Bed, weather: Weather) -> Bed {
+  var after = before
+  _ = after.pass_week(weather)
+  after
+}
+
 pub fn Game.end_week(edit self) -> WeekReport {
   // The week goes on record, with nothing added to its harvest. It's bare just if nothing was
   // stored.
   claim @larder.past == old @larder.past + [result.page]
   claim result.page.picked == old @larder.this_week.picked and @larder.this_week.picked.is_empty()
   claim result.page.is_bare() == (old @larder.stored).is_empty()
+
+  // Only the player gives food away. All that was stored is eaten, spoils or is still there.
+  claim result.page.given == old @larder.this_week.given and @larder.this_week.given.is_empty()
+  claim is_permutation(old @larder.stored, result.page.eaten + result.page.spoiled + @larder.stored)
+
+  // The larder has one week's meals, and each bed one week of the weather that was forecast.
+  claim @larder == larder_after_week(old @larder)
+  claim every index in 0..8 {
+    @beds[index] == bed_after_week((old @beds)[index], (old self).weather())
+  }
+
+  claim @seed == old @seed and result.week == (old self).week()
 
   // A pest multiplies only in a bed where its host is growing.
   claim every index in 0..8 {

@@ -200,10 +200,11 @@ pub fn Larder.give_fresh(edit self, crop: Crop) -> Size {
 
 // Feeds the family, and composts whatever won't last until next week.
 pub fn Larder.end_week(edit self) -> Page {
-  claim @past == old @past + [result]
+  claim @past == old @past + [result] and @this_week == Page {}
+  claim result.picked == old @this_week.picked and result.given == old @this_week.given
 
   // The family goes short only if it has eaten all that there was.
-  claim result.eaten.size == min(appetite, old @stored.size)
+  claim result.eaten.size == min(14, old @stored.size)
 
   // Nothing that was eaten would have outlasted anything that wasn't.
   claim every eaten in result.eaten {

@@ -3,9 +3,20 @@ import cli
 import io
 import ./commands
 import ./game { Game }
+import ./larder { Larder }
 import ./save_file { SaveFile }
 import ./session
 import ./views
+
+// The game changes only in reply to a command, and food comes and goes only by the rules that
+// `Game.work` and `Game.end_week` claim.
+claim never uses Game.work except [session.reply]
+claim never uses Game.end_week except [session.reply]
+claim never uses Larder.add except [Game.work]
+claim never uses Larder.preserve except [Game.work]
+claim never uses Larder.give except [Game.work]
+claim never uses Larder.give_fresh except [Game.work]
+claim never uses Larder.end_week except [Game.end_week]
 
 // Feed a family from eight vegetable beds, and leave its table bare for as few weeks as you can.
 data Options {

@@ -155,6 +155,21 @@ fn pass_weeks(edit game: Game, count: Count) -> Text {
 }
 
 pub fn reply(edit game: Game, command: Command) -> Text {
+  // No job is done that the player didn't ask for, and time passes only when they say so.
+  claim before Game.work(_, job) {
+    match command {
+      :work(jobs) => jobs.has(job)
+      :harvest_all => job is :harvest(_)
+      else => false
+    }
+  }
+
+  claim if command is not :next(_) { Game.end_week never called }
+  claim if command is :next(count) { old game.week() < game.week() <= old game.week() + count }
+
+  // Looking at the garden changes nothing.
+  claim command is :work(_) | :harvest_all | :next(_) or identical(game, old game)
+
   match command {
     :work(jobs) => work(edit game, jobs)
     :harvest_all => {
