@@ -110,6 +110,11 @@ pub spec fn Bed.hosts(self, family: Family) -> Bool {
   @planting is some(planting) and planting.crop.family == family
 }
 
+// All the portions that have ever rotted here, by the plants' own records.
+pub spec fn Bed.rotted(self) -> Int {
+  @history.sum(past => past.planting.rotted) + (@planting?.rotted else 0)
+}
+
 pub fn Bed.ripe(self) -> Size { @planting?.ripe else 0 }
 
 pub fn Bed.weed(edit self) {
@@ -178,6 +183,11 @@ pub fn Bed.pick(edit self, portions: Size) -> Waste? {
 }
 
 pub fn Bed.pass_week(edit self, weather: Weather) -> Waste? {
+  // The waste is exactly what rotted, and the plant itself if it died.
+  claim @rotted() == (old self).rotted() + (result?.portions else 0)
+  claim @history.size == old @history.size + Int(result is some(waste) and waste.ending is not none)
+  claim if result is some(waste) { waste.crop == (old @planting)?.crop }
+
   @soil.pass_week(@planting?.crop, weather)
   edit planting = @planting else return none
   if kills(weather, planting.crop.hardiness) { return @uproot(:frozen) }

@@ -12,6 +12,8 @@ pub fn CompostHeap.inherited() -> CompostHeap {
   CompostHeap { fresh: scraps_per_barrow, rotted: 2 * scraps_per_barrow }
 }
 
+pub spec fn CompostHeap.scraps(self) -> Int { @fresh + @rotted }
+
 pub fn CompostHeap.barrows(self) -> Size { @rotted / scraps_per_barrow }
 
 pub fn CompostHeap.add(edit self, scraps: Size) { @fresh += scraps }
@@ -35,7 +37,9 @@ test "scraps become compost, but not in the cold" {
   var heap = CompostHeap { fresh: 0, rotted: 0 }
   heap.add(120)
   for _ in 0..20 { heap.pass_week(:cold) }
+  expect heap == CompostHeap { fresh: 120, rotted: 0 }
+  for _ in 0..6 { heap.pass_week(:warm) }
   expect heap.barrows() == 0
-  for _ in 0..7 { heap.pass_week(:warm) }
+  heap.pass_week(:warm)
   expect heap.barrows() == 1
 }

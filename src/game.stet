@@ -63,6 +63,8 @@ fn leave_crop(edit bed: Bed, crop: Crop, weeks_ago: Size) {
 }
 
 pub fn Game.new(seed: u32) -> Game {
+  claim result.larder == Larder() and result.hours_left == result.weather().hours
+
   var rng = random.new(seed)
   var beds = [Bed(Soil.inherited(edit rng)); 8]
   for edit bed in beds[1..] { bed = Bed(Soil.inherited(edit rng)) }
@@ -98,10 +100,16 @@ pub fn Game.fresh_portions(self, crop: Crop) -> Size {
 }
 
 pub fn Game.has_help(self) -> Bool {
+  claim result == (@week() > 0 and @larder.past[@week() - 1].given.size >= 15)
+
   @larder.past.last() is some(page) and page.given.size >= generous_gift
 }
 
 pub fn Game.hours_for(self, job: Job) -> Size {
+  claim result <= 2 and (result == 0) == (job is :give(_, _))
+  claim (result == 2)
+    == (job is :sow(number, _) | :weed(number) and @bed(number).soil.weed_cover >= 60)
+
   match job {
     :sow(number, _) | :weed(number) => if @bed(number).soil.weed_cover >= seeding_cover {
       2
@@ -113,7 +121,30 @@ pub fn Game.hours_for(self, job: Job) -> Size {
   }
 }
 
+spec fn Game.is_possible(self, job: Job) -> Bool {
+  match job {
+    :sow(number, crop) => {
+      (first, last) = crops.sowing_weeks(crop)
+      @beds[number - 1].planting is none and first <= @larder.past.size % 52 + 1 <= last
+    }
+    :weed(number) => @beds[number - 1].soil.weed_cover > 0
+    :compost(_) => @heap.barrows() > 0
+    :harvest(number) => @beds[number - 1].planting is some(planting) and planting.ripe > 0
+    :clear(number) => @beds[number - 1].planting is not none
+    :preserve(crop) => preserve_for(crop) is not none and @has_fresh(crop)
+    :give(crop, none) => @has_fresh(crop)
+    :give(crop, some(_)) => @larder.stored.any(portion => portion.crop == crop)
+  }
+}
+
+spec fn Game.has_fresh(self, crop: Crop) -> Bool {
+  @larder.stored.any(portion => portion.crop == crop and portion.preserve is none)
+}
+
 pub fn Game.refusal(self, job: Job) -> Refusal? {
+  // A job is refused only if it can't be done, or if there isn't time for it.
+  claim (result is none) == (@is_possible(job) and @hours_for(job) <= @hours_left)
+
   match job {
     :sow(number, _) if @bed(number).planting is not none => :bed_in_use(number)
     :sow(_, crop) if not crop.can_be_sown(calendar.week_of_year(@week())) => :out_of_season(crop)
@@ -185,6 +216,16 @@ spec fn beds_after(job: Job, before: Game, count: Size) -> [Bed; 8] {
   after
 }
 
+// What a bed has sent to the heap in all its life: a scrap for each portion, and 10 for each plant.
+spec fn scraps_from(bed: Bed) -> Int { bed.rotted() + 10 * bed.history.size }
+
+// What the notebook should gain, now that a bed has changed from `before` to `after`.
+spec fn newly_unpicked(before: Bed, after: Bed, week: Week) -> List<Unpicked> {
+  planting = before.planting else return []
+  portions = Size.of(after.rotted() - before.rotted()) else return []
+  if portions == 0 { [] } else { [Unpicked { week, crop: planting.crop, portions }] }
+}
+
 // Does a job, and returns how many portions it picked, cleared, preserved or gave away.
 pub fn Game.work(edit self, job: Job) -> Size {
   // A job that's refused changes nothing. Any other is paid for out of this weekend's hours.
@@ -221,6 +262,24 @@ pub fn Game.work(edit self, job: Job) -> Size {
   claim if succeeds { @beds == beds_after(job, old self, result) }
   claim @seed == old @seed
   claim job is :give(_, _) or @larder.this_week.given == old @larder.this_week.given
+
+  // All that a job pulls up reaches the heap, and only a barrow of compost leaves it.
+  claim if succeeds {
+    @heap.scraps() - (old @heap).scraps() == match job {
+      :sow(number, _) | :weed(number) => (old self).bed(number).soil.weed_cover / 10
+      :harvest(number) | :clear(number) =>
+        scraps_from(@bed(number)) - scraps_from((old self).bed(number))
+      :compost(_) => -60
+      :preserve(_) | :give(_, _) => 0
+    }
+  }
+
+  claim @heap.barrows() == (old @heap).barrows() - Int(succeeds and job is :compost(_))
+  claim if job is :clear(number) {
+    @unpicked == old @unpicked + newly_unpicked((old self).bed(number), @bed(number), @week())
+  } else {
+    @unpicked == old @unpicked
+  }
 
   // No job adds to a pest.
   claim every index in 0..8 {
@@ -290,6 +349,15 @@ pub fn Game.end_week(edit self) -> WeekReport {
 
   claim @seed == old @seed and result.week == (old self).week()
 
+  // What spoiled, the peelings, and all that rotted or died in a bed reach the heap.
+  claim @heap.scraps() - (old @heap).scraps()
+    == result.page.spoiled.size
+      + result.page.eaten.size / 4
+      + range_list(0, 8).sum(index => scraps_from(@beds[index]) - scraps_from((old @beds)[index]))
+  claim @unpicked
+    == old @unpicked + range_list(0, 8)
+      .flat_map(index => newly_unpicked((old @beds)[index], @beds[index], result.week))
+
   // A pest multiplies only in a bed where its host is growing.
   claim every index in 0..8 {
     every family: Family {
@@ -305,6 +373,21 @@ pub fn Game.end_week(edit self) -> WeekReport {
   weather = @weather()
   var news = List<(BedNumber, BedNews)>()
   for number in 1..9 {
+    invariant every index in 0..8 {
+      @beds[index]
+        == if index < number - 1 {
+          bed_after_week((old @beds)[index], weather)
+        } else {
+          (old @beds)[index]
+        }
+    }
+
+    invariant @heap.scraps() - (old @heap).scraps() == range_list(0, number - 1)
+      .sum(index => scraps_from(@beds[index]) - scraps_from((old @beds)[index]))
+    invariant @unpicked
+      == old @unpicked + range_list(0, number - 1)
+        .flat_map(index => newly_unpicked((old @beds)[index], @beds[index], week))
+
     if @beds[number - 1].pass_week(weather) is some(waste) {
       @compost_waste(week, waste)
       news.push((number, :wasted(waste)))

@@ -80,6 +80,48 @@ test "an overgrown bed takes two hours to sow" {
   expect game.hours_for(:sow(3, :radish)) == 2
 }
 
+test "weeding and sowing take two hours from the week that the cover reaches 60%" {
+  var covers = Set<Int>()
+  for seed in 0..20 {
+    var game = Game(u32(seed))
+    for _ in 0..30 {
+      cover = game.bed(3).soil.weed_cover
+      covers.add(cover)
+      hours = if cover < 60 { 1 } else { 2 }
+      expect game.hours_for(:weed(3)) == hours and game.hours_for(:sow(3, :radish)) == hours
+      _ = game.end_week()
+    }
+  }
+
+  expect covers.has(59) and covers.has(60)
+}
+
+test "a job of two hours can't be begun in the weekend's last" {
+  var game = mild_game()
+  for _ in 0..30 { _ = game.end_week() }
+  game.hours_left = 3
+  _ = game.work(:weed(3))
+  expect game.work(:weed(4)) fails :no_time(2)
+  expect game.hours_left == 1
+}
+
+test "a cleared bed's plant and its ripe portions go on the heap" {
+  var game = mild_game(), expected = copy game.heap
+  expect game.work(:clear(1)) == 60
+  expected.add(60 + 10)
+  expect game.heap == expected
+  expect game.unpicked == [Unpicked { week: 0, crop: :leek, portions: 60 }]
+}
+
+test "spoiled food and peelings go on the heap, and begin to rot that week" {
+  var game = mild_game(), expected = copy game.heap
+  game.larder.add(:spinach, 50)
+  expect game.end_week().page.spoiled.size == 36
+  expected.add(36 + 3)
+  expected.pass_week(:mild)
+  expect game.heap == expected
+}
+
 type Move = work(Job) | wait(weeks: u8)
 
 // Counts the same portions twice: by the beds' own records, and by where they ended up.

@@ -16,6 +16,16 @@ pub table Weather | title: Str    | hours: Size | is_growing: Bool | thirst: Per
   drought         | "drought"     | 4           | true             | 50
 }
 
+claim every weather: Weather {
+  weather.is_growing == (weather is not :cold | :frost | :deep_freeze)
+    and weather.hours == match weather {
+      :deep_freeze => 1
+      :wet | :frost => 2
+      :cold => 3
+      else => 4
+    }
+}
+
 pub table kills(weather: Weather, hardiness: Hardiness) -> Bool {
   :deep_freeze | :tender or :hardy => true
   :frost       | :tender           => true
