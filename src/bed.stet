@@ -182,7 +182,42 @@ pub fn Bed.pick(edit self, portions: Size) -> Waste? {
   @uproot(:finished)
 }
 
+spec fn soil_after_week(before: Soil, crop: Crop?, weather: Weather) -> Soil {
+  var after = before
+  after.pass_week(crop, weather)
+  after
+}
+
+// The same plant, with nothing picked from it. It ripens nothing before its time.
+spec fn Planting.grew_from(self, was: Planting) -> Bool {
+  @crop == was.crop
+    and @sown == was.sown
+    and @picked == was.picked
+    and was.ripened <= @ripened <= was.ripened + habit(@crop).portions
+    and (@ripened == was.ripened
+      or habit(@crop).ripens <= @age < habit(@crop).ripens + habit(@crop).flushes)
+}
+
 pub fn Bed.pass_week(edit self, weather: Weather) -> Waste? {
+  claim @soil == soil_after_week(old @soil, (old @planting)?.crop, weather)
+
+  // A plant lives a week longer, unless frost or age kills it, and then it goes into the history.
+  claim if old @planting is some(was) {
+    is_frozen = kills(weather, was.crop.hardiness)
+    if is_frozen or was.age + 1 >= habit(was.crop).lifespan() {
+      @history.last() is some(past)
+        and past.planting.grew_from(was)
+        and @has_ended(old self, past.planting, if is_frozen { :frozen } else { :finished })
+    } else {
+      @planting is some(now)
+        and now.grew_from(was)
+        and now.age == was.age + 1
+        and @history == old @history
+    }
+  } else {
+    @planting is none and @history == old @history
+  }
+
   // The waste is exactly what rotted, and the plant itself if it died.
   claim @rotted() == (old self).rotted() + (result?.portions else 0)
   claim @history.size == old @history.size + Int(result is some(waste) and waste.ending is not none)

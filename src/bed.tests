@@ -71,3 +71,40 @@ test "weeds and drought cost part of the crop" {
   expect parched.ripe() < weedy.ripe() < tended.ripe()
   expect parched.planting?.loss(:drought) == 50
 }
+
+test "each setback takes its average share of the growing weeks, one after another" {
+  // Years of cabbages leave the soil hungry, weedy and full of clubroot.
+  var bed = bed_of(:cabbage)
+  for _ in 0..2 {
+    _ = bed.pass_weeks(30, :mild)
+    bed.sow(:cabbage, 0)
+  }
+
+  var hunger = 0, weeds = 0, pests = 0
+  for week in 0..20 {
+    // Four of the weeks are cold, which leaves sixteen to average over.
+    weather: Weather = if week < 4 { :cold } else if week < 8 { :drought } else { :mild }
+    _ = bed.pass_week(weather)
+    if weather == :cold { continue }
+    hunger += bed.soil.loss_to_hunger(:cabbage)
+    weeds += bed.soil.loss_to_weeds()
+    pests += bed.soil.loss_to_pests(:brassica)
+  }
+
+  shares = [hunger / 16, weeds / 16, pests / 16, 4 * 50 / 16]
+  expect shares.all(share => share > 0) and shares.sum() > 100
+  expect Setback.all.map(setback => bed.planting?.loss(setback) else 0) == shares
+  var left = 100
+  for share in shares { left = left * (100 - share) / 100 }
+  expect bed.ripe() == (80 * left).ceil_div(100)
+}
+
+test "the weather doesn't hasten a crop or delay it" {
+  crop = each(Crop.all)
+  weather = each(Weather.cold, :wet, :warm, :drought)
+  var bed = bed_of(crop)
+  _ = bed.pass_weeks(habit(crop).ripens - 1, weather)
+  expect bed.ripe() == 0
+  _ = bed.pass_week(weather)
+  expect bed.ripe() > 0
+}

@@ -73,6 +73,26 @@ pub fn Soil.pass_week(edit self, crop: Crop?, weather: Weather) {
       == (crop?.family == family and weather.is_growing and (old self).pests_of(family) < max_pests)
   }
 
+  // It grows by 8%, rounded up, and otherwise shrinks by 1.25%, rounded down.
+  claim every family: Family {
+    was = (old self).pests_of(family)
+    @pests_of(family)
+      == if crop?.family == family and weather.is_growing {
+        min((was * 108).ceil_div(100), 10_000)
+      } else {
+        was - was * 125 / 10_000
+      }
+  }
+
+  // Crops feed and weeds grow only in growing weather, and weeds set seed just at 60% cover.
+  claim if not weather.is_growing {
+    self == Soil { ..old self, weed_cover: @weed_cover, pests: @pests }
+      and @weed_cover <= old @weed_cover
+  }
+
+  claim (@weed_seeds > old @weed_seeds)
+    == (weather.is_growing and @weed_cover >= 60 and old @weed_seeds < max_level)
+
   host = if weather.is_growing and crop is some(growing) { some(Int(growing.family)) } else { none }
   for index in 0..@pests.size { @pests[index] = next_pests(@pests[index], host == index) }
 

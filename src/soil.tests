@@ -65,3 +65,34 @@ test "weeds take over even the cleanest bed if it's left alone" {
   for week in 0..3 * 52 { soil.pass_week(none, weather.forecast(1, week)) }
   expect soil.weed_seeds > 0
 }
+
+test "weeds cost 1% for each point of cover above 20%" {
+  (cover, loss) = each((0, 0), (20, 0), (21, 1), (100, 80))
+  expect Soil { ..plain_soil(), weed_cover: Percent(cover) }.loss_to_weeds() == loss
+}
+
+test "more weed seeds make weeds grow faster" {
+  (seeds, cover) = each((0, 2), (149, 2), (150, 3), (1000, 8))
+  var soil = Soil { ..plain_soil(), weed_seeds: Level(seeds) }
+  soil.pass_week(none, :mild)
+  expect soil.weed_cover == cover
+}
+
+test "a pest takes at most 80% of a crop" {
+  var soil = plain_soil()
+  for _ in 0..200 { soil.pass_week(Crop.kale, :mild) }
+  expect soil.loss_to_pests(:brassica) == 80
+}
+
+test "an empty bed slowly regains both nutrients" {
+  var soil = plain_soil()
+  soil.pass_year(none)
+  expect soil.nitrogen == 520 and soil.potash == 520
+}
+
+test "the last gardener encouraged just one pest" (seed: u32) {
+  var rng = random.new(seed)
+  soil = Soil.inherited(edit rng)
+  expect soil.pests.count(level => level >= 400) == 1
+  expect soil.pests.count(level => level <= 200) == 6
+}
