@@ -1,3 +1,5 @@
+import ./helpers { busy_game }
+
 // Its first three weeks are mild, so each has four hours.
 fn mild_game() -> Game {
   var seed: u32 = 0
@@ -153,30 +155,8 @@ test "whatever the player does, every portion that ripened is accounted for" (
   expect_all_accounted_for(game)
 }
 
-// Most random jobs are refused, so this player keeps trying until the hours are gone.
 test "the same goes for years of busy weekends" {
-  seed = u32(each(0..10))
-  var game = Game(seed), rng = random.new(seed)
-  for _ in 0..5 * 52 {
-    for _ in 0..40 {
-      number = BedNumber(rng.between(1, 8))
-      crop = Crop.all[rng.below(Crop.all.size)]
-      job: Job = match rng.below(100) {
-        0..=24 => :sow(number, crop)
-        25..=59 => :harvest(number)
-        60..=89 => :preserve(crop)
-        90..=92 => :weed(number)
-        93..=95 => :compost(number)
-        96..=98 => :give(crop, rng.between(1, 30))
-        else => :clear(number)
-      }
-
-      _ = game.work(job) catch _ { 0 }
-    }
-
-    _ = game.end_week()
-  }
-
+  game = busy_game(u32(each(0..10)), 5 * 52)
   expect game.larder.past.count(page => not page.is_bare()) > 52
   expect_all_accounted_for(game)
 }

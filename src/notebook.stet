@@ -68,9 +68,30 @@ data Account {
 }
 
 fn account(game: Game, year: Count, crop: Crop) -> Account {
+  require has_begun(game, year)
+
+  // What this year's page shows as stored is what the larder really holds.
+  claim if year == calendar.year_of(game.week()) {
+    result.stored() == count_of(game.larder.stored, crop)
+  }
+
   earlier = game.larder.past[..(year - 1) * weeks_per_year]
   var pages = copy ended_weeks(game, year)
   if year == calendar.year_of(game.week()) { pages.push(game.larder.this_week) }
+  prove if year == calendar.year_of(game.week()) {
+    earlier + pages == game.larder.past + [game.larder.this_week]
+  }
+
+  prove if year == calendar.year_of(game.week()) {
+    earlier.sum(page => larder.gain(page, crop)) + pages.sum(page => larder.gain(page, crop))
+      == count_of(game.larder.stored, crop)
+  }
+
+  prove pages.sum(page => larder.gain(page, crop))
+    == pages.sum(page => page.picked.count(picked => picked == crop))
+      - pages.sum(page => count_of(page.eaten, crop))
+      - pages.sum(page => count_of(page.given, crop))
+      - pages.sum(page => count_of(page.spoiled, crop))
   unpicked = game.unpicked.filter(lost => lost.crop == crop and calendar.year_of(lost.week) == year)
   Account {
     crop,

@@ -1,3 +1,5 @@
+import ./helpers { busy_game }
+
 fn Game.wait_until(edit self, week: Int) {
   while @week() < week { _ = @end_week() }
 }
@@ -68,4 +70,51 @@ test "the gaps are exactly the runs of bare weeks" (is_bare: List<Bool>) {
   runs = gaps(is_bare.map(bare => if bare { Page {} } else { fed }))
   for index, bare in is_bare { expect bare == runs.any(run => run.0 <= index + 1 <= run.1) }
   for at in 1..runs.size { expect runs[at - 1].1 + 1 < runs[at].0 }
+}
+
+test "each year carries in what the last one stored, and together they match the beds' records" {
+  game = busy_game(u32(each(0..4)), 4 * 52 + 30)
+  plantings = game.beds.flat_map(bed => bed.history.map(past => past.planting))
+    + game.beds.filter_map(bed => bed.planting)
+  for crop in Crop.all {
+    years = List.filled_by(5, index => account(game, index + 1, crop))
+    expect years.map(year => year.opening) + [count_of(game.larder.stored, crop)]
+      == [0] + years.map(year => year.stored())
+    grown = plantings.filter(planting => planting.crop == crop)
+    expect years.sum(year => year.picked) == grown.sum(planting => planting.picked)
+    expect years.sum(year => year.unpicked) == grown.sum(planting => planting.rotted)
+  }
+}
+
+test "a glut begins at fifteen portions" {
+  var game = Game(1)
+  _ = game.work(:harvest(1))
+  _ = game.work(:give(:leek, 14))
+  expect page(game, 1).contains("Gluts: none.")
+  _ = game.work(:give(:leek, 1))
+  expect page(game, 1).contains("Gluts: leek (15 too many).")
+}
+
+test "a bed's entry names the three years before, latest first" {
+  var game = Game(1)
+  for index, crop in [Crop.radish, :onion, :pea, :spinach, :radish] {
+    game.wait_until(index * 52)
+    _ = game.work(:sow(3, crop))
+  }
+
+  expect bed_history(3, game.bed(3), 5) == [
+    "Bed 3  radish (sown year 5, week 1): 0 picked; still growing",
+    "       before that: spinach, pea, onion",
+  ]
+}
+
+test "a crop belongs to the years in which it stood, to the week" {
+  // A leek lives for 42 weeks.
+  sown = each(10, 11)
+  var game = Game(1)
+  game.wait_until(sown)
+  _ = game.work(:sow(3, :leek))
+  game.wait_until(60)
+  leek = game.bed(3).history[0].planting
+  expect grew_in(leek, 1) and grew_in(leek, 2) == (sown == 11)
 }
