@@ -1,6 +1,7 @@
 // These tests run the real main on a simulated machine.
 import server/scenarios {
-  CommandResult, becomes_true, check_all_or_nothing, read_file, run_command, start_command,
+  CommandResult, becomes_true, check_all_or_nothing, read_file, read_file_bytes, run_command,
+  start_command, write_file,
 }
 
 fn with_game(scene: fn()) {
@@ -70,10 +71,14 @@ test "a file that holds something else is left alone" with scenarios {
 
     expect read_file("letter") == "Dear Ann"
     _ = run_command("plot --seed 5")
-    expect run_command("plot --seed 6") == CommandResult {
+    saved = read_file_bytes("plot")
+    expect run_command("plot --seed 6", input: "next\n") == CommandResult {
       exit_code: 2,
       stderr: "garden: that file already has a game, with the seed 5\n",
     }
+
+    expect read_file_bytes("plot") == saved
+    expect run_command("plot --seed 5").stdout.starts_with("Welcome back")
   })
 }
 
@@ -92,6 +97,19 @@ test "of two players who share a file, the slower is stopped and the other loses
     expect codes.sorted() == [0, 1]
     winner = if codes[0] == 0 { "pea" } else { "onion" }
     expect run_command("plot", input: "look 3\n").stdout.contains("Bed 3: {winner}")
+  })
+}
+
+test "a file that changes during play is left alone, and the move isn't shown as made"
+    with scenarios {
+  with_game(() => {
+    process = start_command("plot --seed 1", has_terminal: true)
+    expect becomes_true(1s, () => process.terminal_output().contains("Year 1, week 1"))
+    write_file("plot", "Dear Bo")
+    process.type_text("harvest 1\n")
+    expect process.wait_for_exit(1m) == 1
+    expect read_file("plot") == "Dear Bo"
+    expect not process.terminal_output().contains("You pick")
   })
 }
 

@@ -1,3 +1,5 @@
+import ./helpers { busy_game }
+
 fn Game.type(edit self, line: Str) -> Text { reply(edit self, commands.parse(line)) }
 
 test "a list of jobs stops at the first that's refused" {
@@ -8,6 +10,11 @@ test "a list of jobs stops at the first that's refused" {
     (3 hours left)
     """
   expect game.bed(4).planting is none
+
+  // The job before the refusal stays done, and only that one is paid for.
+  var expected = Game(1)
+  _ = expected.work(:sow(3, :pea))
+  expect game == expected
 }
 
 test "a harvest by itself picks a basket from each ripe bed" {
@@ -41,6 +48,49 @@ test "several weeks pass only until something needs the player" {
   _ = game.type("harvest 1")
   _ = game.type("next 9223372036854775807")
   expect game.week() == 2
+}
+
+test "several weeks are the same as single ones, up to the first with news, a warning or a new year" {
+  var stops = Set<Text>()
+  for week in 0..104 by 3 {
+    var game = busy_game(1, week), stepped = copy game, reasons = List<Text>()
+    for _ in 0..4 {
+      lines = stepped.type("next").lines().map(line => Text(line))
+      if lines.any(line => line.starts_with("  The ")) { reasons.push("news") }
+      if lines.any(line => line.starts_with("! ")) { reasons.push("warning") }
+      if stepped.week() % 52 == 0 { reasons.push("year") }
+      if not reasons.is_empty() { break }
+    }
+
+    _ = game.type("next 4")
+    expect game == stepped
+    stops.add(reasons.join(" and "))
+  }
+
+  // Each reason was seen by itself, and so was a run with none.
+  expect stops.has(each("news", "warning", "year", ""))
+}
+
+test "each piece of news names its bed, in the week that it happens" {
+  var game = Game(1), news = List<Text>()
+  _ = game.type("sow spinach 3")
+  for _ in 0..12 {
+    for line in game.type("next").lines() {
+      if line.starts_with("  The ") { news.push("{game.week()}: {line.trim()}") }
+    }
+  }
+
+  expect news == [
+    "4: The broccoli in bed 2 is ripe.",
+    "5: The leek in bed 1 is over, with 60 unpicked.",
+    "6: The spinach in bed 3 is ripe.",
+    "7: The broccoli in bed 2 needs picking: 10 rotted.",
+    "8: The broccoli in bed 2 needs picking: 10 rotted.",
+    "9: The broccoli in bed 2 needs picking: 10 rotted.",
+    "9: The spinach in bed 3 needs picking: 8 rotted.",
+    "11: The broccoli in bed 2 is over, with 30 unpicked.",
+    "11: The spinach in bed 3 is over, with 24 unpicked.",
+  ]
 }
 
 test "the notebook opens when the year ends" {
