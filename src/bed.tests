@@ -99,6 +99,13 @@ test "each setback takes its average share of the growing weeks, one after anoth
   expect bed.ripe() == (80 * left).ceil_div(100)
 }
 
+test "a drought still costs a crop that has begun to bear" {
+  var bed = bed_of(:zucchini)
+  _ = bed.pass_weeks(7, :cold)
+  _ = bed.pass_week(:drought)
+  expect bed.ripe() == 14 + 7
+}
+
 test "the weather doesn't hasten a crop or delay it" {
   crop = each(Crop.all)
   weather = each(Weather.cold, :wet, :warm, :drought)

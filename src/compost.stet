@@ -14,6 +14,8 @@ pub fn CompostHeap.inherited() -> CompostHeap {
 
 pub spec fn CompostHeap.scraps(self) -> Int { @fresh + @rotted }
 
+pub spec fn CompostHeap.rotted_scraps(self) -> Int { @rotted }
+
 pub fn CompostHeap.barrows(self) -> Size { @rotted / scraps_per_barrow }
 
 pub fn CompostHeap.add(edit self, scraps: Size) { @fresh += scraps }

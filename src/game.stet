@@ -219,6 +219,8 @@ spec fn beds_after(job: Job, before: Game, count: Size) -> [Bed; 8] {
 // What a bed has sent to the heap in all its life: a scrap for each portion, and 10 for each plant.
 spec fn scraps_from(bed: Bed) -> Int { bed.rotted() + 10 * bed.history.size }
 
+spec fn scraps_from_all(beds: [Bed]) -> Int { beds.sum(bed => scraps_from(bed)) }
+
 // What the notebook should gain, now that a bed has changed from `before` to `after`.
 spec fn newly_unpicked(before: Bed, after: Bed, week: Week) -> List<Unpicked> {
   planting = before.planting else return []
@@ -274,7 +276,11 @@ pub fn Game.work(edit self, job: Job) -> Size {
     }
   }
 
-  claim @heap.barrows() == (old @heap).barrows() - Int(succeeds and job is :compost(_))
+  // No job makes the heap rot.
+  claim @heap.rotted_scraps()
+    == (old @heap).rotted_scraps() - if succeeds and job is :compost(_) { 60 } else { 0 }
+
+  // The notebook gains just what was ripe in a bed that's cleared.
   claim if job is :clear(number) {
     @unpicked == old @unpicked + newly_unpicked((old self).bed(number), @bed(number), @week())
   } else {
@@ -353,7 +359,18 @@ pub fn Game.end_week(edit self) -> WeekReport {
   claim @heap.scraps() - (old @heap).scraps()
     == result.page.spoiled.size
       + result.page.eaten.size / 4
-      + range_list(0, 8).sum(index => scraps_from(@beds[index]) - scraps_from((old @beds)[index]))
+      + scraps_from_all(@beds)
+      - scraps_from_all(old @beds)
+
+  // A tenth of what hasn't yet rotted does so, but only in growing weather.
+  claim @heap.rotted_scraps() - (old @heap).rotted_scraps()
+    == if (old self).weather().is_growing {
+      (@heap.scraps() - (old @heap).rotted_scraps()).ceil_div(10)
+    } else {
+      0
+    }
+
+  // The notebook gains just what rotted in the beds.
   claim @unpicked
     == old @unpicked + range_list(0, 8)
       .flat_map(index => newly_unpicked((old @beds)[index], @beds[index], result.week))
@@ -382,8 +399,8 @@ pub fn Game.end_week(edit self) -> WeekReport {
         }
     }
 
-    invariant @heap.scraps() - (old @heap).scraps() == range_list(0, number - 1)
-      .sum(index => scraps_from(@beds[index]) - scraps_from((old @beds)[index]))
+    invariant @heap.scraps() - (old @heap).scraps()
+      == scraps_from_all(@beds) - scraps_from_all(old @beds)
     invariant @unpicked
       == old @unpicked + range_list(0, number - 1)
         .flat_map(index => newly_unpicked((old @beds)[index], @beds[index], week))

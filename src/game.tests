@@ -58,6 +58,14 @@ test "an hour preserves twenty portions, however many are fresh" {
   expect game.hours_left == 1
 }
 
+test "the weather is the seed's forecast, in every year" {
+  var game = Game(1)
+  for week in 0..3 * 52 {
+    expect game.weather() == forecast(1, week)
+    _ = game.end_week()
+  }
+}
+
 test "a gift takes no time, and is of no more than there is" {
   var game = mild_game()
   for _ in 0..3 { _ = game.work(:harvest(1)) }

@@ -56,6 +56,13 @@ table climate(week: WeekOfYear, roll: Roll) -> Weather {
   _       | _       => :cold
 }
 
+// What the almanac says about each hardiness.
+claim every weather: Weather {
+  kills(weather, :tender) == (weather is :frost | :deep_freeze)
+    and kills(weather, :hardy) == (weather is :deep_freeze)
+    and not kills(weather, :tough)
+}
+
 // What the help says about frost.
 claim every week: WeekOfYear {
   every roll: Roll {
