@@ -7,6 +7,7 @@ expect parse("compost 2") == :work([:compost(2)])
 expect parse("preserve beans beet") == :work([:preserve(:bean), :preserve(:beet)])
 expect parse("give leeks") == :work([:give(:leek, none)])
 expect parse("give leeks 5") == :work([:give(:leek, 5)])
+expect parse("give leeks 500") == :work([:give(:leek, 500)])
 expect parse("n") == :next(1) and parse("next 6") == :next(6)
 expect parse("") == :look and parse("look 5") == :inspect(5)
 expect parse("notebook 2") == :notebook(2)

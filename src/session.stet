@@ -130,7 +130,7 @@ fn describe_week(report: WeekReport) -> Text {
 
   var lines: List<Text> = [wrapped("Week {calendar.week_of_year(report.week)}. {meals}")]
   if not report.page.spoiled.is_empty() {
-    lines.push(wrapped("  Spoiled and composted: {tally(report.page.spoiled)}.", "    "))
+    lines.push("  " + wrapped("Spoiled and composted: {tally(report.page.spoiled)}.", "    "))
   }
 
   for (number, news) in report.news { lines.push("  {describe_news(number, news)}") }

@@ -29,6 +29,45 @@ test "a harvest by itself picks a basket from each ripe bed" {
   expect game.type("harvest") == "Nothing is ripe."
 }
 
+test "a harvest by itself goes on to every ripe bed, until the hours run out" {
+  var game = Game(1)
+  _ = game.type("sow radish 3 5 8")
+  for _ in 0..4 { _ = game.type("next") }
+  expect game.type("harvest") == """
+    You pick 20 leek from bed 1, leaving 40.
+    You pick 10 broccoli from bed 2, leaving 0.
+    You pick 20 radish from bed 3, which is now free.
+    You pick 20 radish from bed 5, which is now free.
+    The next job would take 1 hour, and you have 0.
+    (0 hours left)
+    """
+}
+
+test "help is promised with the gift that earns it, and then it comes" {
+  var game = Game(1)
+  _ = game.type("harvest 1")
+  expect game.type("give leek 14").starts_with("You give away 14 leek.\n")
+  expect game.type("give leek 1").starts_with("You give away 1 leek. A neighbor will help")
+  expect game.type("next").contains("with a neighbor's help")
+}
+
+test "the week's report says what spoiled" {
+  var game = Game(1)
+  _ = game.type("harvest 1 1 1")
+  for _ in 0..2 { expect not game.type("next").contains("Spoiled") }
+  expect game.type("next").contains("\n  Spoiled and composted: 18 leek.\n")
+}
+
+test "sowing says so if this week's frost will kill the crop" {
+  is_frosty = each(true, false)
+  var seed: u32 = 0
+  while (weather.forecast(seed, 7) == :frost) != is_frosty { seed += 1 }
+  var game = Game(seed)
+  for _ in 0..7 { _ = game.type("next") }
+  expect game.type("sow potato 3").contains("kill it.") == is_frosty
+  expect game.type("next").contains("The potato in bed 3 froze to death.") == is_frosty
+}
+
 test "radishes go from seed to pickle, neighbor and table" {
   var game = Game(1)
   _ = game.type("sow radish 3")

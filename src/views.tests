@@ -20,6 +20,16 @@ test "the first weekend" {
     """
 }
 
+test "the heading gives the weather that the week will have, and the hours that are left" {
+  var game = Game(1)
+  for week in 0..2 * 52 {
+    _ = game.work(:weed(3)) catch _ { 0 }
+    title = weather.forecast(1, week).title
+    expect garden(game).starts_with("== {date(week)}: {title}, {hours(game.hours_left)} to work ==")
+    game.wait(1)
+  }
+}
+
 test "the larder shows what will spoil, and so does a warning" {
   var game = Game(1)
   for _ in 0..3 { _ = game.work(:harvest(1)) }
