@@ -9,6 +9,8 @@
   scored by itself.
 - SPEC.md doesn't ask for saving, but a game lasts for years. It's saved only if the player names a
   file, and the program can reach no other.
+- The help says that `give CROP` gives all that's fresh, and a rule below says that giving takes
+  what will spoil first. They differ when an old preserve will spoil sooner, and the help wins.
 
 ## Rules that must always hold
 1. A pest in my soil multiplies only while a plant of its host family grows in that bed.
@@ -42,6 +44,8 @@
   hours to weed or sow. Sowing weeds the bed too. More weed seeds make weeds grow faster.
 - Spoiled food, peelings, weeds and dead plants all feed the heap. A barrow adds 15 to each nutrient.
   Legumes add nitrogen, and an empty bed slowly regains both.
+- A barrow is 60 rotted scraps. A wasted portion, the peelings of four eaten ones, or 10% of weed
+  cover make one scrap, and a plant makes 10. A tenth of the unrotted scraps rot in a growing week.
 - The notebook calls a crop a glut if 15 or more portions of it were given away or composted in the
   year. A bed's entry tells each crop's whole life, and then names the three years before, latest
   first.

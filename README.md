@@ -34,25 +34,59 @@ weed before the weeds set seed.
 
 ## What's proved
 
-- A pest multiplies only in a bed where a plant of its host family stands. None of the player's
-  jobs adds to it.
+Food:
 - Food enters the larder only by a harvest, and the bed loses just what the larder gains.
 - Nothing is eaten after its date. Picking sets that date, and only preserving changes it, once.
 - The family eats 14 portions a week, or all that there is, and takes the soonest to spoil first.
+- Preserving takes the fresh portions that will spoil first. A gift of N takes the crop's portions
+  that will spoil first, and a gift with no number takes just the fresh ones, all of them.
+- Only a `give` job gives food away.
 - For each crop, the portions picked equal those stored, eaten, given away or composted. Each
   portion that ripens on a plant is still on it, or was picked, or rotted.
-- Every job but giving is paid for out of that weekend's hours, which never go below zero or carry
-  over. A job that's refused changes nothing.
+- All that spoils in the larder or rots in a bed reaches the heap, as do peelings, pulled weeds and
+  dead plants. The heap rots only in growing weather, and only the compost job takes from it.
 - A week is bare exactly when the larder was empty, and a year's score counts just those weeks.
+- The notebook's record of unpicked food gains just what rots in a bed, under that crop and week.
+  Its count of what's stored this year is what the larder holds.
+
+Jobs:
+- A job is refused exactly when it can't be done or there isn't time, and then it changes nothing.
+- A job costs 1 hour, or 2 to weed or sow at 60% cover or more, and giving is free. A weekend has
+  its weather's hours, and one more after 15 portions were given away. None carry over.
+- An hour picks or preserves 20 portions, or all that there are.
+- A job does its own work, and leaves the rest of the beds, the larder and the heap alone.
+- A command does no job that it doesn't name. Only `next` lets time pass, by no more weeks than
+  were asked for, and looking at a page changes nothing.
+
+Beds:
+- A pest multiplies only in a bed where a plant of its host family stands, by 8% in a week of
+  growing weather, and otherwise it shrinks by 1.25%. None of the player's jobs adds to it.
+- Each week, every bed gets that week's weather once. Crops feed and weeds grow only in growing
+  weather, and weeds set seed only at 60% cover or more.
+- A plant ripens nothing before its time, nor more in a week than a perfect crop would. Left alone,
+  it dies exactly when its age or a frost that it can't stand says so.
+
+## Where the proofs stop
+
+- They begin at a command that has been read, and end before anything is put into words or saved.
+- They take the tables in src/crops.stet as given: each crop's family, season, ages, yield and
+  keeping time. A wrong figure there would be followed faithfully, and few are pinned by a test.
+- They cover the calls that return, and don't rule out a panic.
 
 ## What's only tested
 
-- Which jobs are refused, how crops grow, and what nutrients, weeds, pests and weather cost them.
-- That the portions which rot in a bed are the ones that the notebook shows as unpicked.
-- Reading commands, and all that's printed: dinners' names, warnings and the notebook's pages.
+- How much a crop yields, how much a plant holds before it rots, how fast nutrients and weeds
+  change, and what hunger, weeds, pests and drought cost.
+- Which weather a week has, and the beds that a new garden starts with.
+- Which reason a refusal gives, that a line's jobs are done once each and in order, and when `next`
+  stops early.
+- Reading commands, and all that's printed: headings, news, warnings, dinners' names, and the rest
+  of the notebook.
 - The balance. Scripted gardeners show that rotating, weeding, composting and planning for winter
   each pay, and that a year with no bare week is possible.
 - Saving, including a kill, a power cut, a failing disk and two players who share one file.
 
-A saved game's checksum, and the larder's accounts in it, are checked each time that it's loaded.
-Arithmetic and indexes that aren't proved safe are checked at run time.
+## What's checked at run time
+
+A saved game's checksum, and the larder's and plants' accounts in it, are checked each time that
+it's loaded. Arithmetic, indexes and preconditions that aren't proved safe are checked as they run.
