@@ -60,7 +60,8 @@ Jobs:
 
 Beds:
 - A pest multiplies only in a bed where a plant of its host family stands, by 8% in a week of
-  growing weather, and otherwise it shrinks by 1.25%. None of the player's jobs adds to it.
+  growing weather, up to what the soil holds. Otherwise it shrinks by 1.25%, rounded down, so a
+  trace remains. None of the player's jobs adds to it.
 - Each week, every bed gets that week's weather once. Crops feed and weeds grow only in growing
   weather, and weeds set seed only at 60% cover or more.
 - A plant ripens nothing before its time, nor more in a week than a perfect crop would. Left alone,
