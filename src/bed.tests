@@ -115,3 +115,10 @@ test "the weather doesn't hasten a crop or delay it" {
   _ = bed.pass_week(weather)
   expect bed.ripe() > 0
 }
+
+test "a zucchini holds its first three weeks of fruit, even as a drought shrinks them" {
+  var bed = bed_of(:zucchini)
+  _ = bed.pass_weeks(8, :cold)
+  expect bed.pass_week(:drought) is none
+  expect bed.ripe() == 14 + 14 + 7
+}
