@@ -122,3 +122,29 @@ test "a zucchini holds its first three weeks of fruit, even as a drought shrinks
   expect bed.pass_week(:drought) is none
   expect bed.ripe() == 14 + 14 + 7
 }
+
+test "a portion rots just when a third flush has ripened after it, if the oldest are picked first" (
+  seed: u32,
+) {
+  var rng = random.new(seed)
+  for crop in Crop.all {
+    // For each ripe portion, oldest first, the plant's age when it ripened.
+    var bed = bed_of(crop), ripened_at = List<Int>()
+    for age in 1..habit(crop).lifespan() {
+      was = bed.planting else break
+      waste = bed.pass_week([Weather.cold, :mild, :drought][rng.below(3)])
+      now = bed.planting else panic("it's too young to die")
+      flush = now.ripened - was.ripened
+      ripened_at.grow_by(flush, age)
+      too_old = if flush > 0 { ripened_at.count(at => at <= age - 3) } else { 0 }
+      ripened_at.remove_range(0, too_old)
+      expect (waste?.portions else 0) == too_old and now.ripe == ripened_at.size
+
+      if now.ripe > 0 and rng.below(4) == 0 {
+        picked = rng.between(1, now.ripe)
+        _ = bed.pick(picked)
+        ripened_at.remove_range(0, picked)
+      }
+    }
+  }
+}
