@@ -34,8 +34,9 @@
 - A crop ripens after a fixed number of weeks, whatever the weather. Hunger, weeds, pests and
   drought each take their average share of its growing weeks, one after another, so the shares can
   add up to more than 100%.
-- A crop that bears every week holds three weeks' worth, and the rest rots. A bed is freed when its
-  last portion is picked, or when its plant dies or is cleared. What was ripe then is composted.
+- A crop that bears every week holds what ripened in its latest three, and the rest rots. The oldest
+  is picked first. A bed is freed when its last portion is picked, or when its plant dies or is
+  cleared. What was ripe then is composted.
 - Growing weather is anything but cold, frost or a deep freeze. Only then do crops feed, weeds
   grow, pests multiply and the compost heap rot.
 - A pest grows by 8% in a week with its host, and otherwise shrinks by 1.25%. It never dies out, and

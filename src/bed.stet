@@ -21,6 +21,7 @@ pub type Planting {
   pub readonly rotted: Size = 0,
   growing_weeks: Size = 0,
   losses: [Size; 4] = [0; 4],  // for each setback, the sum of the percentages lost in those weeks
+  flushes: List<Size> = [],  // the size of each so far. An older saved game may lack the first ones
 }
   claim @ripened == @ripe + @picked + @rotted
 
@@ -75,10 +76,11 @@ fn Planting.grow(edit self, soil: Soil, weather: Weather) -> Size {
   if @age < habit(@crop).ripens { return 0 }
 
   flush = (habit(@crop).portions * @health()).ceil_div(100)
-  lost = @rot(flush * (flushes_held - 1))
+  @flushes.push(flush)
   @ripe += flush
   @ripened += flush
-  lost
+  if @flushes.size < flushes_held { return 0 }
+  @rot(@flushes.last_items(flushes_held).sum())
 }
 
 pub type Ending = finished | frozen | cleared
