@@ -168,3 +168,15 @@ test "the same goes for years of busy weekends" {
   expect game.larder.past.count(page => not page.is_bare()) > 52
   expect_all_accounted_for(game)
 }
+
+test "even the eighth year of neglected potatoes has something to pick when it's called ripe" {
+  var game = Game(0)
+  for year in 0..8 {
+    while game.week() < year * 52 + if year < 7 { 13 } else { 7 } { _ = game.end_week() }
+    _ = game.work(:sow(3, :potato))
+  }
+
+  for _ in 0..16 { _ = game.end_week() }
+  expect game.end_week().news == [(3, :first_ripe(:potato))]
+  expect game.work(:harvest(3)) == 1 and game.bed(3).planting is none
+}
