@@ -220,6 +220,14 @@ pub fn Bed.pass_week(edit self, weather: Weather) -> Waste? {
     @planting is none and @history == old @history
   }
 
+  // However poor the soil, there's something new to pick in each week that a plant should bear.
+  claim if old @planting is some(was) and @planting is some(now) {
+    growth = habit(now.crop)
+    if growth.ripens <= now.age < growth.ripens + growth.flushes {
+      0 < now.ripened - was.ripened <= now.ripe
+    }
+  }
+
   // The waste is exactly what rotted, and the plant itself if it died.
   claim @rotted() == (old self).rotted() + (result?.portions else 0)
   claim @history.size == old @history.size + Int(result is some(waste) and waste.ending is not none)
