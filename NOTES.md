@@ -33,7 +33,7 @@
 - An empty line shows the garden. Capitals and plurals of crops are accepted.
 - A crop ripens after a fixed number of weeks, whatever the weather. Hunger, weeds, pests and
   drought each take their average share of its growing weeks, one after another, so the shares can
-  add up to more than 100%.
+  add up to more than 100%. However poor its health, it ripens a portion in each week that it bears.
 - A crop that bears every week holds what ripened in its latest three, and the rest rots. The oldest
   is picked first. A bed is freed when its last portion is picked, or when its plant dies or is
   cleared. What was ripe then is composted.

@@ -64,8 +64,9 @@ Beds:
   trace remains. None of the player's jobs adds to it.
 - Each week, every bed gets that week's weather once. Crops feed and weeds grow only in growing
   weather, and weeds set seed only at 60% cover or more.
-- A plant ripens nothing before its time, nor more in a week than a perfect crop would. Left alone,
-  it dies exactly when its age or a frost that it can't stand says so.
+- A plant ripens nothing before its time. In each week that it bears, it has at least one new
+  portion to pick, and no more than a perfect crop would. Left alone, it dies exactly when its age
+  or a frost that it can't stand says so.
 
 ## Where the proofs stop
 

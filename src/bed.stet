@@ -75,7 +75,7 @@ fn Planting.grow(edit self, soil: Soil, weather: Weather) -> Size {
   if weather.is_growing { @suffer(soil, weather) }
   if @age < habit(@crop).ripens { return 0 }
 
-  flush = (habit(@crop).portions * @health()).ceil_div(100)
+  flush = max((habit(@crop).portions * @health()).ceil_div(100), 1)
   @flushes.push(flush)
   @ripe += flush
   @ripened += flush
