@@ -78,3 +78,25 @@ test "weeds never set seed without a warning" {
 test "the soil survey has a row for each pest" {
   expect soil_survey(Game(1)).contains(each(Family.all).pest)
 }
+
+// Beds 3 and 5 have spinach to pick, and bed 4 has peas. Both keep for one week.
+fn spring_game() -> Game {
+  var game = Game(1)
+  _ = game.work(:sow(4, :pea))
+  game.wait(6)
+  for number in [3, 5] { _ = game.work(:sow(number, :spinach)) }
+  game.wait(6)
+  game
+}
+
+test "the larder lists food that will spoil in the same week in the order that it's eaten" {
+  var game = spring_game()
+  for number in 3..=5 { _ = game.work(:harvest(number)) }
+  expect larder_page(game).starts_with("""
+    Food     Portions  Good for
+    spinach         8  1 week
+    pea            11  1 week
+    spinach         8  1 week
+    """)
+  expect tally(game.end_week().page.eaten) == "6 pea, 8 spinach"
+}
