@@ -3,25 +3,28 @@ import ./crops { Crop }
 import ./game { BedNumber, Game, Job }
 
 // Most random jobs are refused, so this player keeps trying until the hours are gone.
+pub fn busy_weekend(edit game: Game, edit rng: random.Rng) {
+  for _ in 0..40 {
+    number = BedNumber(rng.between(1, 8))
+    crop = Crop.all[rng.below(Crop.all.size)]
+    job: Job = match rng.below(100) {
+      0..=24 => :sow(number, crop)
+      25..=59 => :harvest(number)
+      60..=89 => :preserve(crop)
+      90..=92 => :weed(number)
+      93..=95 => :compost(number)
+      96..=98 => :give(crop, rng.between(1, 30))
+      else => :clear(number)
+    }
+
+    _ = game.work(job) catch _ { 0 }
+  }
+}
+
 pub fn busy_game(seed: u32, weeks: Int) -> Game {
   var game = Game(seed), rng = random.new(seed)
   for _ in 0..weeks {
-    for _ in 0..40 {
-      number = BedNumber(rng.between(1, 8))
-      crop = Crop.all[rng.below(Crop.all.size)]
-      job: Job = match rng.below(100) {
-        0..=24 => :sow(number, crop)
-        25..=59 => :harvest(number)
-        60..=89 => :preserve(crop)
-        90..=92 => :weed(number)
-        93..=95 => :compost(number)
-        96..=98 => :give(crop, rng.between(1, 30))
-        else => :clear(number)
-      }
-
-      _ = game.work(job) catch _ { 0 }
-    }
-
+    busy_weekend(edit game, edit rng)
     _ = game.end_week()
   }
 

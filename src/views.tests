@@ -1,3 +1,6 @@
+import random
+import ./helpers { busy_weekend }
+
 fn Game.wait(edit self, count: Int) {
   for _ in 0..count { _ = @end_week() }
 }
@@ -99,4 +102,23 @@ test "the larder lists food that will spoil in the same week in the order that i
     spinach         8  1 week
     """)
   expect tally(game.end_week().page.eaten) == "6 pea, 8 spinach"
+}
+
+test "the family eats from the top of the larder's list, whatever was picked, put up or given" (
+  seed: u32,
+) {
+  var game = Game(seed), rng = random.new(seed)
+  for _ in 0..52 {
+    busy_weekend(edit game, edit rng)
+    var listed = List<Text>()
+    for row in larder_page(game).lines() {
+      words = row.words().list()
+      [.., count, _, "week" | "weeks"] = words else continue
+      listed.grow_by(count.to_int() else panic("a count"), words[..words.size - 3].join(" "))
+    }
+
+    expect listed.size == game.larder.stored.size
+    eaten = game.end_week().page.eaten
+    expect eaten.map(portion => kitchen.ingredient(portion)) == listed.first_items(14)
+  }
 }
