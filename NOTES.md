@@ -28,6 +28,8 @@
 - An hour picks up to 20 portions from one bed, or preserves up to 20 of one crop. Preserving and
   giving take the portions that will spoil first. `give CROP N` chooses among the fresh and the
   preserved, and `give CROP` takes all that's fresh and no preserve. The larder has no limit.
+- The larder's page lists food in the order that it will be eaten, even where dates tie, so a crop
+  can have two rows with the same date.
 - A line with several jobs does them in order, and stops at the first that's refused.
 - `next N` stops early at the end of the year, at any news from a bed, and at any warning.
 - An empty line shows the garden. Capitals and plurals of crops are accepted.

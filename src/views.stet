@@ -138,13 +138,13 @@ pub fn bed_page(number: BedNumber, bed: Bed) -> Text {
 
 pub fn larder_page(game: Game) -> Text {
   if game.larder.stored.is_empty() { return "The larder is empty." }
-  var shelves = Map<(Text, Int), Int>()
-  for portion in game.larder.stored.sorted_by(portion => portion.good_through) {
-    shelves.increment((kitchen.ingredient(portion), portion.good_through - game.week() + 1))
+  var rows: List<List<Text>> = [["Food", "Portions", "Good for"]]
+  in_turn = game.larder.stored.sorted_by(portion => portion.good_through)
+  for shelf in in_turn.chunks_by(portion => portion) {
+    life = shelf[0].good_through - game.week() + 1
+    rows.push([kitchen.ingredient(shelf[0]), "{shelf.size}", weeks(life)])
   }
 
-  var rows: List<List<Text>> = [["Food", "Portions", "Good for"]]
-  for (name, life), count in shelves { rows.push([name, "{count}", weeks(life)]) }
   unicode.format_table(rows, [:left, :right])
     + "In all, {stock(game)}.\nThe family eats up to {appetite} a week, from the top of this list."
 }
