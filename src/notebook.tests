@@ -118,3 +118,9 @@ test "a crop belongs to the years in which it stood, to the week" {
   leek = game.bed(3).history[0].planting
   expect grew_in(leek, 1) and grew_in(leek, 2) == (sown == 11)
 }
+
+test "a crop that stood through a winter is remembered for three years after it ended" {
+  var game = Game(1)
+  game.wait_until(3 * 52)
+  expect bed_history(2, game.bed(2), 4) == ["Bed 2  fallow", "       before that: broccoli"]
+}
