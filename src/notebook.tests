@@ -1,3 +1,4 @@
+import random
 import ./helpers { busy_game }
 
 fn Game.wait_until(edit self, week: Int) {
@@ -123,4 +124,44 @@ test "a crop that stood through a winter is remembered for three years after it 
   var game = Game(1)
   game.wait_until(3 * 52)
   expect bed_history(2, game.bed(2), 4) == ["Bed 2  fallow", "       before that: broccoli"]
+}
+
+test "a bed's entry names just the crops that were seen in it, that year and in the three before" {
+  seed = u32(each(0..4))
+  var game = Game(seed), rng = random.new(seed)
+
+  // For each bed's index, week of sowing and crop, the years in which it was seen growing.
+  var seen = Map<(Int, Int, Crop), List<Int>>()
+  for week in 0..8 * 52 {
+    for index in 0..8 {
+      crop = Crop.all[rng.below(Crop.all.size)]
+      _ = game.work(:sow(index + 1, crop)) catch _ { 0 }
+      planting = game.beds[index].planting else continue
+      seen.get_or_insert((index, planting.sown, planting.crop), []).push(week / 52 + 1)
+    }
+
+    _ = game.end_week()
+  }
+
+  for year in 1..=8 {
+    for index, bed in game.beds {
+      var told = List<Crop>(), before = List<Crop>()
+      for (place, _, crop), years in seen {
+        if place != index { continue }
+        if years.has(year) {
+          told.push(crop)
+        } else if years.any(other => year - 3 <= other < year) {
+          before.push(crop)
+        }
+      }
+
+      entry = bed_history(index + 1, bed, year).join(" ")
+      (stories, earlier) = entry.cut_text("before that:")
+      expect crops_named(stories) == told and crops_named(earlier else "") == before.reversed()
+    }
+  }
+}
+
+fn crops_named(text: Str) -> List<Crop> {
+  text.words().filter_map(word => Crop.from_name(word.trim_suffix(",")))
 }
