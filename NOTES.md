@@ -50,7 +50,7 @@
 - A barrow is 60 rotted scraps. A wasted portion, the peelings of four eaten ones, or 10% of weed
   cover make one scrap, and a plant makes 10. A tenth of the unrotted scraps rot in a growing week.
 - The notebook calls a crop a glut if 15 or more portions of it were given away or composted in the
-  year. A bed's entry tells each crop's whole life, and then names the three years before, latest
-  first.
+  year. A bed's entry tells each crop's whole life, and then names the others that stood there in
+  the three years before, latest first.
 - A file that isn't a sound saved game is never overwritten, and nor is one that another run has
   changed. The program exits with 1 then, and with 2 if `--seed` differs from the saved game's.

@@ -125,10 +125,14 @@ fn ledger(accounts: [Account]) -> Text {
     + "(What spoiled, and what rotted unpicked, went on the compost heap.)"
 }
 
+// The latest year in which the crop has stood in its bed.
+fn last_year_of(planting: Planting) -> Int {
+  calendar.year_of(planting.sown + min(planting.age, habit(planting.crop).lifespan() - 1))
+}
+
 // Whether the crop stood in its bed during the year.
 fn grew_in(planting: Planting, year: Count) -> Bool {
-  last_week = planting.sown + min(planting.age, habit(planting.crop).lifespan() - 1)
-  calendar.year_of(planting.sown) <= year <= calendar.year_of(last_week)
+  calendar.year_of(planting.sown) <= year <= last_year_of(planting)
 }
 
 // The year's crops in full, and then the three years before it by name, to help with rotation.
@@ -143,9 +147,7 @@ fn bed_history(number: Int, bed: Bed, year: Count) -> List<Text> {
   if stories.is_empty() { stories.push("fallow") }
   earlier = bed.history
     .map(past => past.planting)
-    .filter(
-      planting => year - 3 <= calendar.year_of(planting.sown) < year and not grew_in(planting, year)
-    )
+    .filter(planting => year - 3 <= last_year_of(planting) < year)
   if not earlier.is_empty() {
     stories.push(
       "before that: " + earlier.reversed().map(planting => planting.crop.name).join(", ")

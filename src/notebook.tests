@@ -163,5 +163,6 @@ test "a bed's entry names just the crops that were seen in it, that year and in 
 }
 
 fn crops_named(text: Str) -> List<Crop> {
-  text.words().filter_map(word => Crop.from_name(word.trim_suffix(",")))
+  without_pests = text.words().list().join(" ").replace("beet cyst", "")
+  without_pests.words().filter_map(word => Crop.from_name(word.trim_suffix(",")))
 }
