@@ -122,3 +122,15 @@ test "the family eats from the top of the larder's list, whatever was picked, pu
     expect eaten.map(portion => kitchen.ingredient(portion)) == listed.first_items(14)
   }
 }
+
+test "the heading fits a terminal when a neighbor helps in September of the tenth year" {
+  var game = Game(1)
+  game.wait(9 * 52 + 23)
+  _ = game.work(:sow(3, :radish))
+  game.wait(4)
+  _ = game.work(:harvest(3))
+  _ = game.work(:give(:radish, none))
+  game.wait(1)
+  expect garden(game).contains("with a neighbor's help")
+  expect garden(game).lines().all(line => line.size <= 80)
+}
