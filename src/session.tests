@@ -1,4 +1,5 @@
-import ./helpers { busy_game }
+import random
+import ./helpers { busy_game, busy_weekend }
 
 fn Game.type(edit self, line: Str) -> Text { reply(edit self, commands.parse(line)) }
 
@@ -144,5 +145,17 @@ test "every command is answered in lines that fit a terminal" (seed: u32, typed:
   for command in typed {
     text = reply(edit game, command)
     expect not text.is_blank() and text.lines().all(line => line.size <= 80)
+  }
+}
+
+test "the pages fit a terminal in every week of a generous player's twelve years" {
+  seed = u32(each(0..4))
+  var game = Game(seed), rng = random.new(seed)
+  for week in 0..12 * 52 {
+    busy_weekend(edit game, edit rng)
+    gift = "give {game.larder.stored.last()?.crop.name else "leek"} 15"
+    for typed in ["larder", gift, "soil", "look {week % 8 + 1}", "next"] {
+      expect game.type(typed).lines().filter(line => line.size > 80) == []
+    }
   }
 }
