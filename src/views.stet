@@ -82,14 +82,17 @@ fn stock(game: Game) -> Text {
 }
 
 pub fn garden(game: Game) -> Text {
-  help = if game.has_help() { ", with a neighbor's help" } else { "" }
   var rows: List<List<Text>> = [["Bed", "Crop", "", "Health", "Weeds", "Soil"]]
   for index, bed in game.beds { rows.push(bed_row(index + 1, bed)) }
   var lines: List<Text> = [
-    "== {date(game.week())}: {game.weather().title}, {hours(game.hours_left)} to work{help} ==",
+    "== {date(game.week())}: {game.weather().title}, {hours(game.hours_left)} to work ==",
     unicode.format_table(rows, [:right, :left, :left, :right, :right]).trim_end(),
     "Larder: {stock(game)}. Compost: {game.heap.barrows().with_noun("barrow", "barrows")}.",
   ]
+
+  if game.has_help() {
+    lines.push("This weekend has an extra hour, with a neighbor's help.")
+  }
 
   in_season = Crop.all.filter(crop => crop.can_be_sown(calendar.week_of_year(game.week())))
   if not in_season.is_empty() and game.beds.any(bed => bed.planting is none) {
