@@ -13,3 +13,12 @@ test "$(grep -c "That isn't a command" out)" = 2
 printf 'sow pea 3\nnext\n' | "$PROGRAM" plot --seed 1 > out
 echo 'look 3' | "$PROGRAM" plot > out
 grep -qF 'Bed 3: pea, ripe in 11 weeks.' out
+
+# A pipe or a device is refused without being read, since reading it may never end.
+mkfifo pipe
+for file in pipe /dev/zero; do
+  status=0
+  timeout 5 "$PROGRAM" "$file" < /dev/null 2> out || status=$?
+  test "$status" = 1
+  grep -qF "isn't a saved game" out
+done
