@@ -26,6 +26,8 @@ fn decode(contents: [u8]) -> Game? {
 }
 
 pub fn SaveFile.open(path: Path) -> SaveFile {
+  // Reading a pipe or a device might never end.
+  if io.stat(path)?.kind is some(:pipe | :char_device | :block_device) { fail Problem.damaged }
   contents = io.read(path) catch io.Error { reason: :missing, .. } {
     return SaveFile { path, contents: none }
   }
