@@ -55,8 +55,8 @@ Jobs:
   its weather's hours, and one more after 15 portions were given away. None carry over.
 - An hour picks or preserves 20 portions, or all that there are.
 - A job does its own work, and leaves the rest of the beds, the larder and the heap alone.
-- A command does no job that it doesn't name. Only `next` lets time pass, by no more weeks than
-  were asked for, and looking at a page changes nothing.
+- A command does no job that it doesn't name, and changes the game only by its jobs or its weeks.
+  Only `next` lets time pass, by no more weeks than were asked for, and looking changes nothing.
 
 Beds:
 - A pest multiplies only in a bed where a plant of its host family stands, by 8% in a week of

@@ -128,7 +128,7 @@ spec fn Game.is_possible(self, job: Job) -> Bool {
       @beds[number - 1].planting is none and first <= @larder.past.size % 52 + 1 <= last
     }
     :weed(number) => @beds[number - 1].soil.weed_cover > 0
-    :compost(_) => @heap.barrows() > 0
+    :compost(_) => @heap.rotted_scraps() >= 60
     :harvest(number) => @beds[number - 1].planting is some(planting) and planting.ripe > 0
     :clear(number) => @beds[number - 1].planting is not none
     :preserve(crop) => preserve_for(crop) is not none and @has_fresh(crop)

@@ -10,6 +10,7 @@ import ./views
 
 // The game changes only in reply to a command, and food comes and goes only by the rules that
 // `Game.work` and `Game.end_week` claim.
+claim never uses Game.new except [begin]
 claim never uses Game.work except [session.reply]
 claim never uses Game.end_week except [session.reply]
 claim never uses Larder.add except [Game.work]

@@ -89,10 +89,19 @@ fn describe(job: Job, count: Size, game: Game) -> Text {
   }
 }
 
+// The game is as it was at the start, or just as a job or a week left it.
+spec fn is_reached_by_play(start: Game, state: Game) -> Bool {
+  identical(state, start)
+    or (any Game.work(after, _) returned _ { identical(state, after) })
+    or (any Game.end_week(after) returned _ { identical(state, after) })
+}
+
 // Does the jobs in order, and stops at one that's refused.
 fn work(edit game: Game, jobs: [Job]) -> Text {
   var lines = List<Text>()
   for job in jobs {
+    invariant is_reached_by_play(old game, game)
+
     count = game.work(job) catch refusal {
       lines.push(explain(refusal, game))
       break
@@ -141,6 +150,8 @@ fn describe_week(report: WeekReport) -> Text {
 fn pass_weeks(edit game: Game, count: Count) -> Text {
   var lines = List<Text>()
   for _ in 0..count {
+    invariant is_reached_by_play(old game, game)
+
     report = game.end_week()
     lines.push(describe_week(report))
     if calendar.week_of_year(game.week()) == 1 {
@@ -166,6 +177,11 @@ pub fn reply(edit game: Game, command: Command) -> Text {
 
   claim if command is not :next(_) { Game.end_week never called }
   claim if command is :next(count) { old game.week() < game.week() <= old game.week() + count }
+
+  // Nothing else changes the game, before, between or after those jobs and weeks.
+  claim before Game.work(state, _) { is_reached_by_play(old game, state) }
+  claim before Game.end_week(state) { is_reached_by_play(old game, state) }
+  claim is_reached_by_play(old game, game)
 
   // Looking at the garden changes nothing.
   claim command is :work(_) | :harvest_all | :next(_) or identical(game, old game)
