@@ -44,9 +44,10 @@
 - A pest grows by 8% in a week with its host, and otherwise shrinks by 1.25%. It never dies out, and
   takes at most 80% of a crop. Each bed starts with one pest that the last gardener encouraged.
 - Weeds cost a crop 1% for each point of cover above 20%. At 60% they set seed, and the bed takes 2
-  hours to weed or sow. Sowing weeds the bed too. More weed seeds make weeds grow faster.
+  hours to weed or sow. Sowing weeds the bed too. More weed seeds make weeds grow faster, and
+  outside growing weather the cover falls by a point a week.
 - Spoiled food, peelings, weeds and dead plants all feed the heap. A barrow adds 15 to each nutrient.
-  Legumes add nitrogen, and an empty bed slowly regains both.
+  Legumes add nitrogen, and every bed regains 0.1 of both in a growing week.
 - A barrow is 60 rotted scraps. A wasted portion, the peelings of four eaten ones, or 10% of weed
   cover make one scrap, and a plant makes 10. A tenth of the unrotted scraps rot in a growing week.
 - The notebook calls a crop a glut if 15 or more portions of it were given away or composted in the

@@ -64,6 +64,8 @@ Beds:
   trace remains. None of the player's jobs adds to it.
 - Each week, every bed gets that week's weather once. Crops feed and weeds grow only in growing
   weather, and weeds set seed only at 60% cover or more.
+- In a growing week, a crop takes just its appetite from each nutrient and the ground gives a
+  little back, until the soil is empty or full.
 - A plant ripens nothing before its time. In each week that it bears, it has at least one new
   portion to pick, and no more than a perfect crop would. Left alone, it dies exactly when its age
   or a frost that it can't stand says so.
@@ -77,8 +79,8 @@ Beds:
 
 ## What's only tested
 
-- How much a crop yields, how much a plant holds before it rots, how fast nutrients and weeds
-  change, and what hunger, weeds, pests and drought cost.
+- How much a crop yields, how much a plant holds before it rots, how fast weeds change, and what
+  hunger, weeds, pests and drought cost.
 - Which weather a week has, and the beds that a new garden starts with.
 - Which reason a refusal gives, that a line's jobs are done once each and in order, and when `next`
   stops early.

@@ -84,12 +84,19 @@ pub fn Soil.pass_week(edit self, crop: Crop?, weather: Weather) {
       }
   }
 
-  // Crops feed and weeds grow only in growing weather, and weeds set seed just at 60% cover.
+  // Crops feed and weeds grow only in growing weather.
   claim if not weather.is_growing {
     self == Soil { ..old self, weed_cover: @weed_cover, pests: @pests }
       and @weed_cover <= old @weed_cover
   }
 
+  // A crop takes its appetite from each nutrient, and the ground gives one back.
+  claim if weather.is_growing {
+    @nitrogen == (old @nitrogen - (crop?.nitrogen else 0) + 1).clamp(0, 1000)
+      and @potash == (old @potash - (crop?.potash else 0) + 1).clamp(0, 1000)
+  }
+
+  // Weeds set seed just at 60% cover or more.
   claim (@weed_seeds > old @weed_seeds)
     == (weather.is_growing and @weed_cover >= 60 and old @weed_seeds < max_level)
 
