@@ -159,3 +159,27 @@ test "the pages fit a terminal in every week of a generous player's twelve years
     }
   }
 }
+
+test "the garden, the survey and a bed's page all show what years of one crop have done" {
+  var game = Game(1)
+  for week in 0..3 * 52 {
+    if week % 52 == 12 { _ = game.type("sow carrot 3") + game.type("sow cabbage 4") }
+    _ = game.type("next")
+  }
+
+  expect game.type("look").contains("60%  low K, root fly\n")
+  expect game.type("look").contains("81%  low N\n")
+  expect game.type("soil").starts_with("""
+    Bed                      1    2    3   4    5    6    7    8
+    Nitrogen (N)            64   59   48  21   55   76   74   74
+    Potash (K)              76   65   30  46   65   54   49   74
+    Weed seeds             100  100   39  83  100  100  100  100
+    clubroot (brassica)     0%   1%   0%  9%   0%   0%   0%   0%
+    """)
+  expect game.type("look 3").starts_with("""
+    Bed 3: empty.
+    Nitrogen 48, potash 30, weed seeds 39. Weeds cover 60%.
+    Pests: root fly 63%.
+    """)
+  expect game.type("look 4").contains("\nPests: clubroot 9%.\n- cabbage (sown year 1, week 13)")
+}

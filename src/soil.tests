@@ -96,3 +96,12 @@ test "the last gardener encouraged just one pest" (seed: u32) {
   expect soil.pests.count(level => level >= 400) == 1
   expect soil.pests.count(level => level <= 200) == 6
 }
+
+test "each pest costs its own family, and no other" {
+  host = each(Family.all)
+  var soil = Soil { ..plain_soil(), pests: [1; 7] }
+  soil.pests[Int(host)] = 5000
+  for family in Family.all {
+    expect soil.loss_to_pests(family) == if family == host { 40 } else { 0 }
+  }
+}
