@@ -43,6 +43,7 @@
   grow, pests multiply and the compost heap rot.
 - A pest grows by 8% in a week with its host, and otherwise shrinks by 1.25%. It never dies out, and
   takes at most 80% of a crop. Each bed starts with one pest that the last gardener encouraged.
+- A new garden's beds have 40 to 70 of each nutrient, and 10 to 50 of weed seeds.
 - Weeds cost a crop 1% for each point of cover above 20%. At 60% they set seed, and the bed takes 2
   hours to weed or sow. Sowing weeds the bed too. More weed seeds make weeds grow faster, and
   outside growing weather the cover falls by a point a week.

@@ -73,8 +73,8 @@ Beds:
 ## Where the proofs stop
 
 - They begin at a command that has been read, and end before anything is put into words or saved.
-- They take the tables in src/crops.stet as given: each crop's family, season, ages, yield and
-  keeping time. A wrong figure there would be followed faithfully, and few are pinned by a test.
+- They take the tables in src/crops.stet as given: each crop's family, season, ages, appetite, yield
+  and keeping time. A wrong figure there would be followed faithfully, though tests pin today's.
 - They cover the calls that return, and don't rule out a panic.
 
 ## What's only tested

@@ -73,3 +73,29 @@ test "the almanac fits a terminal" {
   text = overview() + "\n" + entry(each(Crop.all))
   expect text.lines().all(line => line.size <= 80)
 }
+
+// The proofs take the crops' tables as given, so a change to one has to be made here too.
+expect overview() == """
+  Crop      Family      Sow in  Ripens  Bears  Portions  Keeps  Preserved  Frost
+  radish    brassica      1-28       4      3        20      2         26  hardy
+  cabbage   brassica      5-16      20     10        80      5         26  hardy
+  kale      brassica      9-20      20     15        70      2          -  tough
+  broccoli  brassica     14-20      38      7        60      2          -  hardy
+  potato    nightshade    8-14      17      6       110     18          -  tender
+  tomato    nightshade   10-15      11     10       108      2         40  tender
+  onion     allium         1-8      20      4        60     24          -  hardy
+  leek      allium        7-16      24     18        60      3          -  tough
+  carrot    umbel         3-20      13     10        60      4         20  hardy
+  parsnip   umbel         3-10      30     14        60      3         20  tough
+  pea       legume        1-16      12      5        44      1         44  hardy
+  bean      legume       10-18       9      9        80      2         26  tender
+  fava      legume       31-37      28      5        48      1         44  hardy
+  spinach   goosefoot     1-28       6      5        32      1          -  hardy
+  beet      goosefoot     5-20      11      8        50      4         26  hardy
+  zucchini  gourd        10-18       7     13       168      2         26  tender
+  squash    gourd        10-15      17      4        70     18          -  tender
+  Times are in weeks, and week 1 begins March. For more, try: almanac leek
+  """
+
+expect Crop.all.map(crop => crop.nitrogen) == [3, 9, 6, 6, 7, 5, 4, 6, 2, 2, -6, -6, -6, 8, 4, 8, 8]
+expect Crop.all.map(crop => crop.potash) == [3, 4, 3, 3, 10, 10, 5, 3, 6, 4, 3, 5, 3, 2, 6, 7, 8]

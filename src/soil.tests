@@ -105,3 +105,13 @@ test "each pest costs its own family, and no other" {
     expect soil.loss_to_pests(family) == if family == host { 40 } else { 0 }
   }
 }
+
+test "a new garden's nutrients run from 40 to 70, and its weed seeds from 10 to 50" {
+  var rng = random.new(1)
+  soils = List.filled_by(5000, _ => Soil.inherited(edit rng))
+  (nitrogen, potash) = (soils.map(soil => soil.nitrogen), soils.map(soil => soil.potash))
+  seeds = soils.map(soil => soil.weed_seeds)
+  expect nitrogen.min() == 400 and nitrogen.max() == 700
+  expect potash.min() == 400 and potash.max() == 700
+  expect seeds.min() == 100 and seeds.max() == 500
+}
