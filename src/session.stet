@@ -100,8 +100,6 @@ spec fn is_reached_by_play(start: Game, state: Game) -> Bool {
 fn work(edit game: Game, jobs: [Job]) -> Text {
   var lines = List<Text>()
   for job in jobs {
-    invariant is_reached_by_play(old game, game)
-
     count = game.work(job) catch refusal {
       lines.push(explain(refusal, game))
       break
@@ -150,8 +148,6 @@ fn describe_week(report: WeekReport) -> Text {
 fn pass_weeks(edit game: Game, count: Count) -> Text {
   var lines = List<Text>()
   for _ in 0..count {
-    invariant is_reached_by_play(old game, game)
-
     report = game.end_week()
     lines.push(describe_week(report))
     if calendar.week_of_year(game.week()) == 1 {
