@@ -11,6 +11,8 @@
   file, and the program can reach no other.
 - The help says that `give CROP` gives all that's fresh, and a rule below says that giving takes
   what will spoil first. They differ when an old preserve will spoil sooner, and the help wins.
+- Should the game warn before a crop that bears every week starts to rot? Today it only reports the
+  loss, so `next N` can cost a week's fruit. A warning would prevent that, but stop `next` more often.
 
 ## Rules that must always hold
 1. A pest in my soil multiplies only while a plant of its host family grows in that bed.
@@ -39,6 +41,7 @@
 - A crop that bears every week holds what ripened in its latest three, and the rest rots. The oldest
   is picked first. A bed is freed when its last portion is picked, or when its plant dies or is
   cleared. What was ripe then is composted.
+- The almanac's "Bears" column counts the weekends on which a crop can be picked.
 - Growing weather is anything but cold, frost or a deep freeze. Only then do crops feed, weeds
   grow, pests multiply and the compost heap rot.
 - A pest grows by 8% in a week with its host, and otherwise shrinks by 1.25%. It never dies out, and

@@ -82,8 +82,8 @@ Beds:
 - How much a crop yields, how much a plant holds before it rots, how fast weeds change, and what
   hunger, weeds, pests and drought cost.
 - Which weather a week has, and the beds that a new garden starts with.
-- Which reason a refusal gives, that a line's jobs are done once each and in order, and when `next`
-  stops early.
+- Which reason a refusal gives, that a line's jobs are done once each and in order and stay done,
+  and when `next` stops early.
 - Reading commands, and all that's printed: headings, news, warnings, dinners' names, and the rest
   of the notebook.
 - The balance. Scripted gardeners show that rotating, weeding, composting and planning for winter
