@@ -1,18 +1,7 @@
 # Notes
 
 ## Open questions
-- SPEC.md says that meals come from "what's ripe or stored", and also that they use "only food
-  actually harvested". The second wins: ripe food reaches the table only once the player picks it.
-- SPEC.md doesn't say how little counts as bare. Here a week is bare only if the family ate nothing
-  at all from the garden.
-- SPEC.md gives the game no end. It goes on for as long as the player likes, and each year is
-  scored by itself.
-- SPEC.md doesn't ask for saving, but a game lasts for years. It's saved only if the player names a
-  file, and the program can reach no other.
-- The help says that `give CROP` gives all that's fresh, and a rule below says that giving takes
-  what will spoil first. They differ when an old preserve will spoil sooner, and the help wins.
-- Should the game warn before a crop that bears every week starts to rot? Today it only reports the
-  loss, so `next N` can cost a week's fruit. A warning would prevent that, but stop `next` more often.
+None.
 
 ## Rules that must always hold
 1. A pest in my soil multiplies only while a plant of its host family grows in that bed.
@@ -21,19 +10,31 @@
 4. No portion vanishes or appears: each is eaten, stored, given away or composted.
 5. I can't work more hours than the weekend has, and a job that's refused costs me nothing.
 6. A week is counted as bare only if we had nothing homegrown to eat, and then it always is.
+7. Unless I clear the bed myself, I never lose ripe food from it without a warning about that bed on
+   that weekend's garden page, and `next N` never takes me past such a weekend unseen.
+8. If I'm told that N portions will rot and I do nothing more, exactly N do.
 
 ## Other rules
 - A year has 52 weeks and begins in March. Each week is a weekend's jobs, then the meals, then the
   weather's work on the beds. The weekend's heading gives that weather, and is never wrong.
+- The game has no end, and each year is scored by itself.
+- Ripe food must be picked before it's eaten. A week in which even one portion was eaten isn't bare.
 - A weekend has 4 hours, or 3 if it's cold, 2 if it's wet or frosty, and 1 in a deep freeze.
   Giving food away takes no time, and 15 portions in one week earn an extra hour in the next.
 - An hour picks up to 20 portions from one bed, or preserves up to 20 of one crop. Preserving and
   giving take the portions that will spoil first. `give CROP N` chooses among the fresh and the
-  preserved, and `give CROP` takes all that's fresh and no preserve. The larder has no limit.
+  preserved, and `give CROP` takes all that's fresh and no preserve, even one that will spoil
+  sooner. The larder has no limit.
 - The larder's page lists food in the order that it will be eaten, even where dates tie, so a crop
   can have two rows with the same date.
 - A line with several jobs does them in order, and stops at the first that's refused.
-- `next N` stops early at the end of the year, at any news from a bed, and at any warning.
+- `next N` stops early at the end of the year, at any news from a bed, and at any warning. It always
+  lets one week pass.
+- When ripe portions will rot this week on a plant that lives on, the garden page warns how many,
+  even with no hours left. Picking lowers the number, and at 0 there's no warning.
+- A bed has one warning about its crop at most: that the weather will kill it, or else that it's the
+  last weekend to pick it, or else that some will rot. These are listed in the order of the beds,
+  after the warning about a bare table and before the one about weeds.
 - An empty line shows the garden. Capitals and plurals of crops are accepted.
 - A crop ripens after a fixed number of weeks, whatever the weather. Hunger, weeds, pests and
   drought each take their average share of its growing weeks, one after another, so the shares can
@@ -57,5 +58,6 @@
 - The notebook calls a crop a glut if 15 or more portions of it were given away or composted in the
   year. A bed's entry tells each crop's whole life, and then names the others that stood there in
   the three years before, latest first.
+- A game is saved only if the player names a file, and the program can reach no other.
 - A file that isn't a sound saved game is never overwritten, and nor is one that another run has
   changed. The program exits with 1 then, and with 2 if `--seed` differs from the saved game's.
