@@ -67,6 +67,14 @@ fn Planting.rot(edit self, kept: Size) -> Size {
   lost
 }
 
+// How many of the ripe portions will rot if the plant lives through this week. The next flush is
+// one of those that it holds, so that flush's size makes no difference.
+pub fn Planting.about_to_rot(self) -> Size {
+  is_flush_due = @has_more_to_come() and @age + 1 >= habit(@crop).ripens
+  if not is_flush_due or @flushes.size < flushes_held - 1 { return 0 }
+  max(@ripe - @flushes.last_items(flushes_held - 1).sum(), 0)
+}
+
 // Ages the plant by a week, and returns how many portions rotted on it.
 fn Planting.grow(edit self, soil: Soil, weather: Weather) -> Size {
   is_bearing = @has_more_to_come()

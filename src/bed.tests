@@ -42,6 +42,15 @@ test "a zucchini holds three weeks of fruit, and bears again once it's picked" {
   expect bed.pass_week(:cold) is none and bed.ripe() == 14
 }
 
+test "each portion that's picked is one less that will rot" {
+  (picked, lost) = each((1, 13), (13, 1), (14, 0), (42, 0))
+  var bed = bed_of(:zucchini)
+  _ = bed.pass_weeks(9, :cold)
+  _ = bed.pick(picked)
+  expect bed.planting?.about_to_rot() == lost
+  expect (bed.pass_week(each(Weather.cold, :drought))?.portions else 0) == lost
+}
+
 test "every crop gives what the almanac says, and what isn't picked is reported as waste" {
   crop = each(Crop.all)
   var bed = bed_of(crop)
@@ -139,6 +148,7 @@ test "a portion rots just when a third flush has ripened after it, if the oldest
       too_old = if flush > 0 { ripened_at.count(at => at <= age - 3) } else { 0 }
       ripened_at.remove_range(0, too_old)
       expect (waste?.portions else 0) == too_old and now.ripe == ripened_at.size
+      expect was.about_to_rot() == too_old
 
       if now.ripe > 0 and rng.below(4) == 0 {
         picked = rng.between(1, now.ripe)

@@ -1,3 +1,5 @@
+import ./views
+
 // Seed 1 in its sixth week, with two flushes of broccoli ripe in bed 2.
 const first_layout: [u8] = embed "../test/first_layout.garden"
 
@@ -10,4 +12,26 @@ test "a game that was saved before plants recorded their flushes goes on, and no
   })
 
   expect held == [30, 40, 30, 30]
+}
+
+test "in that older game, the warnings give just what will rot" {
+  var game = decode(first_layout) else panic("it's a sound file"), events = List<Text>()
+  for week in 6..=10 {
+    for warning in views.warnings(game) {
+      if warning.contains("will rot") { events.push("{week}: {warning}") }
+    }
+
+    for (number, news) in game.end_week().news {
+      if news is :wasted(waste) { events.push("{week}: bed {number} lost {waste.portions}") }
+    }
+  }
+
+  expect events == [
+    "8: The broccoli in bed 2 needs picking: 20 will rot this week.",
+    "8: bed 2 lost 20",
+    "9: The broccoli in bed 2 needs picking: 10 will rot this week.",
+    "9: The spinach in bed 3 needs picking: 8 will rot this week.",
+    "9: bed 2 lost 10",
+    "9: bed 3 lost 8",
+  ]
 }

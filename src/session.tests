@@ -3,6 +3,13 @@ import ./helpers { busy_game, busy_weekend }
 
 fn Game.type(edit self, line: Str) -> Text { reply(edit self, commands.parse(line)) }
 
+// Returns the reply to the last of the lines.
+fn Game.type_all(edit self, lines: Str) -> Text {
+  var text = ""
+  for line in lines.split(';') { text = @type(line) }
+  text
+}
+
 test "a list of jobs stops at the first that's refused" {
   var game = Game(1)
   expect game.type("sow pea 3 1 4") == """
@@ -109,6 +116,48 @@ test "several weeks are the same as single ones, up to the first with news, a wa
 
   // Each reason was seen by itself, and so was a run with none.
   expect stops.has(each("news", "warning", "year", ""))
+}
+
+// In week 5, with two weeks of leeks in the larder and the first broccoli ripe in bed 2.
+fn game_with_broccoli() -> Game {
+  var game = Game(1)
+  _ = game.type_all("next 4; next 3; next 2; next; harvest 1 1; clear 1")
+  game
+}
+
+const broccoli_warning = "\n! The broccoli in bed 2 needs picking: 10 will rot this week."
+
+test "several weeks stop before fruit rots, and picking saves it" {
+  var game = game_with_broccoli()
+  expect game.type("next 9").ends_with(broccoli_warning) and game.week() == 6
+  _ = game.type("harvest 2")
+  expect not game.type("look").contains("\n! ")
+  expect not game.type("next").contains("needs picking")
+}
+
+test "rot is announced with no hours left, and a week still passes" {
+  var game = game_with_broccoli()
+  _ = game.type("next 9")
+  expect game.type("weed 3 4").ends_with("(0 hours left)")
+  expect game.type("look").ends_with(broccoli_warning)
+  expect game.type("next 9").contains("The broccoli in bed 2 needs picking: 10 rotted.")
+  expect game.week() == 7
+}
+
+test "each plant's warning has its own number, between those about the table and the weeds" {
+  var game = Game(1)
+  _ = game.type_all("clear 1 2; next 12; sow zucchini 3; sow bean 4")
+  expect game.type_all("next 9; next 5; next 4; next 3; next 2; next")
+    .ends_with("! The zucchini in bed 3 needs picking: 14 will rot this week.")
+  expect game.type_all("harvest 3; next")
+    .contains("! The zucchini in bed 3 needs picking: 7 will rot this week.")
+  text = game.type("next")
+  expect text.contains("The zucchini in bed 3 needs picking: 7 rotted.") and text.ends_with("""
+    ! The table will be bare this week unless you harvest something.
+    ! The zucchini in bed 3 needs picking: 13 will rot this week.
+    ! The bean in bed 4 needs picking: 10 will rot this week.
+    ! Weeds are about to set seed in bed 2.
+    """)
 }
 
 test "each piece of news names its bed, in the week that it happens" {

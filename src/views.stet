@@ -52,11 +52,13 @@ pub fn warnings(game: Game) -> List<Text> {
 
   for index, bed in game.beds {
     planting = bed.planting else continue
-    what = "the {planting.crop.name} in bed {index + 1}"
+    what = "{planting.crop.name} in bed {index + 1}"
     if kills(game.weather(), planting.crop.hardiness) {
-      found.push("This week's {game.weather().title} will kill {what}.")
+      found.push("This week's {game.weather().title} will kill the {what}.")
     } else if planting.ripe > 0 and weeks_left(planting) == 1 {
-      found.push("It's the last weekend to pick {what}.")
+      found.push("It's the last weekend to pick the {what}.")
+    } else if planting.about_to_rot() > 0 {
+      found.push("The {what} needs picking: {planting.about_to_rot()} will rot this week.")
     }
   }
 

@@ -68,6 +68,52 @@ test "a killing frost is announced in time to pick" {
   expect game.bed(3).history[0].ending == :frozen
 }
 
+fn warnings_about(game: Game, plant: Str) -> List<Text> {
+  warnings(game).filter(warning => warning.contains(plant))
+}
+
+test "fruit that's about to rot is announced, but not once the plant has stopped bearing" {
+  var game = Game(1), announced = List<Text>()
+  for week in 1..=12 {
+    for warning in warnings_about(game, "broccoli") { announced.push("{week}: {warning}") }
+    game.wait(1)
+  }
+
+  expect announced == [
+    "7: The broccoli in bed 2 needs picking: 10 will rot this week.",
+    "8: The broccoli in bed 2 needs picking: 10 will rot this week.",
+    "9: The broccoli in bed 2 needs picking: 10 will rot this week.",
+    "11: It's the last weekend to pick the broccoli in bed 2.",
+  ]
+}
+
+test "a killing frost is the only warning about a plant whose fruit would have rotted" {
+  var game = Game(1)
+  game.wait(17)
+  _ = game.work(:sow(3, :zucchini))
+  game.wait(16)
+  expect game.bed(3).planting?.about_to_rot() == 12
+  expect warnings_about(game, "zucchini") == ["This week's frost will kill the zucchini in bed 3."]
+}
+
+test "the three kinds of warning about crops are listed together, in the order of the beds" {
+  var game = Game(1)
+  game.wait(17)
+  _ = game.work(:sow(4, :zucchini))
+  game.wait(8)
+  for number in [3, 6] { _ = game.work(:sow(number, :spinach)) }
+  game.wait(2)
+  _ = game.work(:sow(5, :radish))
+  game.wait(6)
+  expect warnings(game) == [
+    "The table will be bare this week unless you harvest something.",
+    "The spinach in bed 3 needs picking: 8 will rot this week.",
+    "This week's frost will kill the zucchini in bed 4.",
+    "It's the last weekend to pick the radish in bed 5.",
+    "The spinach in bed 6 needs picking: 8 will rot this week.",
+  ]
+}
+
 test "weeds never set seed without a warning" {
   var game = Game(u32(each(0..20))), was_warned = false
   while game.bed(3).soil.weed_cover < seeding_cover {
