@@ -160,6 +160,47 @@ test "each plant's warning has its own number, between those about the table and
     """)
 }
 
+fn crop_warnings(page: Str, number: BedNumber) -> List<Str> {
+  page.lines().filter(line => {
+    line.starts_with("! ") and not line.starts_with("! Weeds") and line.contains("in bed {number}")
+  })
+}
+
+fn Game.rotted_in(self, number: BedNumber) -> Int {
+  @bed(number).history.sum(past => past.planting.rotted) + (@bed(number).planting?.rotted else 0)
+}
+
+test "no ripe food is lost without a warning on a page that was shown, and its number comes true" (
+  seed: u32,
+) {
+  var game = Game(seed), rng = random.new(seed), page = game.type("look")
+  while game.week() < 2 * 52 {
+    on_arrival = copy page
+    if rng.below(4) == 0 {
+      busy_weekend(edit game, edit rng)
+      page = game.type("look")
+    }
+
+    before = copy game
+    next_page = game.type("next 9")
+    expect game.unpicked[before.unpicked.size..].all(loss => loss.week == before.week())
+    for number in 1..=8 {
+      lost = game.rotted_in(number) - before.rotted_in(number)
+      told = crop_warnings(page, number)
+      expect told.size <= 1
+      if lost > 0 {
+        expect told.size == 1 and crop_warnings(on_arrival, number).size == 1
+      }
+
+      if told is [line] and line.contains("will rot") {
+        expect lost > 0 and line.ends_with(": {lost} will rot this week.")
+      }
+    }
+
+    page = next_page
+  }
+}
+
 test "each piece of news names its bed, in the week that it happens" {
   var game = Game(1), news = List<Text>()
   _ = game.type("sow spinach 3")
