@@ -208,6 +208,13 @@ spec fn Planting.grew_from(self, was: Planting) -> Bool {
       or habit(@crop).ripens <= @age < habit(@crop).ripens + habit(@crop).flushes)
 }
 
+// The portions that the bed will lose if a week passes with nothing more done.
+pub spec fn Bed.loss_in_week(self, weather: Weather) -> Size {
+  var after = self
+  waste = after.pass_week(weather)
+  waste?.portions else 0
+}
+
 pub fn Bed.pass_week(edit self, weather: Weather) -> Waste? {
   claim @soil == soil_after_week(old @soil, (old @planting)?.crop, weather)
 
@@ -240,6 +247,11 @@ pub fn Bed.pass_week(edit self, weather: Weather) -> Waste? {
   claim @rotted() == (old self).rotted() + (result?.portions else 0)
   claim @history.size == old @history.size + Int(result is some(waste) and waste.ending is not none)
   claim if result is some(waste) { waste.crop == (old @planting)?.crop }
+
+  // The loss is known beforehand: all that's ripe if the plant dies, or else what's about to rot.
+  claim if old @planting is some(was) {
+    (result?.portions else 0) == if @planting is none { was.ripe } else { was.about_to_rot() }
+  }
 
   @soil.pass_week(@planting?.crop, weather)
   edit planting = @planting else return none

@@ -7,7 +7,7 @@ import ./game { BedNumber, Game }
 import ./kitchen
 import ./larder { appetite }
 import ./soil { Level, Soil, enough, seeding_cover }
-import ./weather { kills }
+import ./weather { Weather, kills }
 import ./wording { date, hours, life_story, notable_loss, portions, tally, weeks, wrapped }
 
 // A nutrient is called low once a hungry crop would clearly suffer.
@@ -43,23 +43,55 @@ fn bed_row(number: BedNumber, bed: Bed) -> List<Text> {
   ["{number}"] + cells + ["{bed.soil.weed_cover}%", troubles(bed.soil)]
 }
 
+fn crop_warning(number: BedNumber, bed: Bed, weather: Weather) -> Text? {
+  // No ripe food is lost without a warning.
+  claim if bed.loss_in_week(weather) > 0 { result is not none }
+
+  planting = try bed.planting
+  what = "{planting.crop.name} in bed {number}"
+  if kills(weather, planting.crop.hardiness) {
+    "This week's {weather.title} will kill the {what}."
+  } else if planting.ripe > 0 and weeks_left(planting) <= 1 {
+    "It's the last weekend to pick the {what}."
+  } else if planting.about_to_rot() > 0 {
+    "The {what} needs picking: {planting.about_to_rot()} will rot this week."
+  } else {
+    none
+  }
+}
+
+// A bed's warning, or the lack of one, says just what the week then does. This is only here to be
+// proved, since a claim can't let the week pass by itself.
+pub fn warning_comes_true(number: BedNumber, take bed: Bed, weather: Weather) -> Bool {
+  claim result
+
+  warning = crop_warning(number, bed, weather)
+  waste = bed.pass_week(weather) else return warning is none
+  plant = "{waste.crop.name} in bed {number}"
+  match waste.ending {
+    none => warning == "The {plant} needs picking: {waste.portions} will rot this week."
+    some(:frozen) => warning == "This week's {weather.title} will kill the {plant}."
+    some(_) if waste.portions > 0 => warning == "It's the last weekend to pick the {plant}."
+    some(_) => warning is none
+  }
+}
+
 // What the player will lose if this week passes with nothing more done.
 pub fn warnings(game: Game) -> List<Text> {
+  // No bed's warning is left out.
+  claim every index in 0..8 {
+    if crop_warning(index + 1, game.beds[index], game.weather()) is some(warning) {
+      result.has(warning)
+    }
+  }
+
   var found = List<Text>()
   if game.larder.stored.is_empty() and game.beds.any(bed => bed.ripe() > 0) {
     found.push("The table will be bare this week unless you harvest something.")
   }
 
   for index, bed in game.beds {
-    planting = bed.planting else continue
-    what = "{planting.crop.name} in bed {index + 1}"
-    if kills(game.weather(), planting.crop.hardiness) {
-      found.push("This week's {game.weather().title} will kill the {what}.")
-    } else if planting.ripe > 0 and weeks_left(planting) == 1 {
-      found.push("It's the last weekend to pick the {what}.")
-    } else if planting.about_to_rot() > 0 {
-      found.push("The {what} needs picking: {planting.about_to_rot()} will rot this week.")
-    }
+    if crop_warning(index + 1, bed, game.weather()) is some(warning) { found.push(warning) }
   }
 
   flowering = game.numbers_where(bed => flowering_cover <= bed.soil.weed_cover < seeding_cover)
