@@ -320,6 +320,18 @@ pub fn Game.work(edit self, job: Job) -> Size {
   0
 }
 
+// No job adds to what a bed will lose, so the page that began the weekend has warned of every loss.
+// This is only here to be proved.
+pub fn job_adds_no_loss(take game: Game, job: Job, number: BedNumber) -> Bool {
+  claim result
+
+  var idle = copy game.bed(number)
+  _ = game.work(job) catch _ { 0 }
+  var worked = copy game.bed(number)
+  (worked.pass_week(game.weather())?.portions else 0)
+    <= (idle.pass_week(game.weather())?.portions else 0)
+}
+
 pub type BedNews = first_ripe(Crop) | wasted(Waste)
 
 pub data WeekReport { week: Week, page: Page, news: List<(BedNumber, BedNews)> }

@@ -174,6 +174,11 @@ pub fn reply(edit game: Game, command: Command) -> Text {
   claim if command is not :next(_) { Game.end_week never called }
   claim if command is :next(count) { old game.week() < game.week() <= old game.week() + count }
 
+  // `next N` never goes on through a later weekend on which a bed stands to lose ripe food.
+  claim before Game.end_week(state) {
+    identical(state, old game) or every bed in state.beds { bed.loss_in_week(state.weather()) == 0 }
+  }
+
   // Nothing else changes the game, before, between or after those jobs and weeks.
   claim before Game.work(state, _) { is_reached_by_play(old game, state) }
   claim before Game.end_week(state) { is_reached_by_play(old game, state) }
