@@ -91,7 +91,13 @@ test "a killing frost is the only warning about a plant whose fruit would have r
   var game = Game(1)
   game.wait(17)
   _ = game.work(:sow(3, :zucchini))
-  game.wait(16)
+  game.wait(9)
+  for lost in [14, 14, 13, 13, 13, 12, 12] {
+    expect warnings_about(game, "zucchini")
+      == ["The zucchini in bed 3 needs picking: {lost} will rot this week."]
+    game.wait(1)
+  }
+
   expect game.bed(3).planting?.about_to_rot() == 12
   expect warnings_about(game, "zucchini") == ["This week's frost will kill the zucchini in bed 3."]
 }
