@@ -22,7 +22,11 @@ The weather sets your hours, and with seed 1 the first weekend has time for all 
     notebook                   read this year's gaps, gluts and bed histories
 
 Later you'll want `weed`, `preserve`, `give` and `clear`. The kitchen cooks by itself, from what
-you've picked. When a year ends, the notebook shows how it went:
+you've picked. The garden page warns you before a bed loses ripe food, and `next 4` stops there:
+
+    ! The broccoli in bed 2 needs picking: 10 will rot this week.
+
+When a year ends, the notebook shows how it went:
 
     The table was bare for 6 of 52 weeks, and full for 42.
     Mar Apr May  Jun Jul Aug  Sep Oct Nov  Dec Jan Feb
@@ -70,9 +74,17 @@ Beds:
   portion to pick, and no more than a perfect crop would. Left alone, it dies exactly when its age
   or a frost that it can't stand says so.
 
+Warnings:
+- A bed that will lose ripe food this week is named in the weekend's list of warnings. No job adds
+  to what the week will take. Putting that list on the garden page is only tested.
+- If a bed's warning says that N portions will rot, and nothing more is done, exactly N do. A plant
+  that lives on and loses nothing has no warning.
+- After its first week, `next N` lets no week pass in which a bed would lose ripe food.
+
 ## Where the proofs stop
 
-- They begin at a command that has been read, and end before anything is put into words or saved.
+- They begin at a command that has been read, and end before anything is printed or saved. The only
+  words that they cover are those of the warnings about crops.
 - They take the tables in src/crops.stet as given: each crop's family, season, ages, appetite, yield
   and keeping time. A wrong figure there would be followed faithfully, though tests pin today's.
 - They cover the calls that return, and don't rule out a panic.
@@ -83,9 +95,9 @@ Beds:
   hunger, weeds, pests and drought cost.
 - Which weather a week has, and the beds that a new garden starts with.
 - Which reason a refusal gives, that a line's jobs are done once each and in order and stay done,
-  and when `next` stops early.
-- Reading commands, and all that's printed: headings, news, warnings, dinners' names, and the rest
-  of the notebook.
+  and the other reasons for which `next` stops early.
+- Reading commands, and all that's printed: headings, news, the order of the warnings, those about
+  the table, weeds and the larder, dinners' names, and the rest of the notebook.
 - The balance. Scripted gardeners show that rotating, weeding, composting and planning for winter
   each pay, and that a year with no bare week is possible.
 - Saving, including a kill, a power cut, a failing disk and two players who share one file.
