@@ -13,6 +13,11 @@ None.
 7. Unless I clear the bed myself, I never lose ripe food from it without a warning about that bed on
    that weekend's garden page, and `next N` never takes me past such a weekend unseen.
 8. If I'm told that N portions will rot and I do nothing more, exactly N do.
+9. Planning costs no hours, and never changes my beds, food, heap, notebook or score. Nothing is
+   sown unless I type `sow`, and `next N` never takes me past a due entry unseen.
+10. The plan shows a year that I could really play. Given that weather and those jobs, my table
+    would be exactly as it shows.
+11. The plan gives away nothing about the real weather after this week.
 
 ## Other rules
 - A year has 52 weeks and begins in March. Each week is a weekend's jobs, then the meals, then the
@@ -58,6 +63,23 @@ None.
 - The notebook calls a crop a glut if 15 or more portions of it were given away or composted in the
   year. A bed's entry tells each crop's whole life, and then names the others that stood there in
   the three years before, latest first.
+- `plan CROP BED WEEK` makes an entry for the next time that week comes, this weekend included. The
+  bed may be in use, but a week out of season is refused, and any earlier entry then stays. A bed
+  has one entry for each crop, so a second moves it. Entries are saved, and older saves have none.
+- `unplan` rubs an entry out, and so does sowing that crop in that bed in the entry's year, even
+  early. A sowing that's refused leaves it.
+- An entry is due from its week until its crop's season ends, and is then dropped without a word.
+  It isn't due on a weekend whose weather would kill that crop.
+- Each due entry has a warning, after all the others, even if the bed is in use or no hours are
+  left. Entries are ordered by date, then bed, then the almanac. One that's made for this very
+  weekend counts as seen, so `next` lets that week pass as usual.
+- The plan begins with the garden as it is now. So a bed that I've already picked clean this weekend
+  has no `*` in the first week, and a crop that's already gone isn't listed.
+- The plan's gaps are split at a year's end. An entry that isn't sown within the 52 weeks is listed
+  as having "no room or time", even if its season hasn't ended by then.
+- "To fill" is for the first bare week that a sowing could still reach, and goes by the almanac's
+  "Sow in", "Ripens" and "Bears" alone. It ignores beds, hours and frost, and its weeks may be next
+  year's. With no such week, there's no line.
 - A game is saved only if the player names a file, and the program can reach no other.
 - A file that isn't a sound saved game is never overwritten, and nor is one that another run has
   changed. The program exits with 1 then, and with 2 if `--seed` differs from the saved game's.
