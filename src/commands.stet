@@ -1,4 +1,5 @@
 // Reads a line that the player typed.
+import ./calendar { WeekOfYear }
 import ./crops { Crop }
 import ./game { BedNumber, Count, Job }
 
@@ -6,6 +7,8 @@ pub type Command =
   | work(List<Job>)
   | harvest_all
   | next(weeks: Count)
+  | pencil_in(Crop, BedNumber, WeekOfYear)
+  | rub_out(Crop, BedNumber)
   | look
   | inspect(BedNumber)
   | soil
@@ -17,22 +20,24 @@ pub type Command =
 
 pub type Mistake = unknown_verb | unknown_crop | no_such_bed | usage(Verb)
 
-pub table Verb | operands: Str | purpose: Str {
-  sow          | "CROP BED..." | "sow an empty bed (1 hour, or 2 if it's overgrown)"
-  weed         | "BED..."      | "pull the weeds (1 hour, or 2 if it's overgrown)"
-  compost      | "BED..."      | "spread a barrow of compost (1 hour)"
-  harvest      | "[BED...]"    | "pick a basket (1 hour); by itself, from each ripe bed"
-  clear        | "BED..."      | "pull up a crop and compost it (1 hour)"
-  preserve     | "CROP..."     | "preserve a batch, so that it keeps for months (1 hour)"
-  give         | "CROP [N]"    | "give a neighbor N portions, or all that's fresh"
-  next         | "[N]"         | "let a week pass, or up to N if nothing needs you"
-  look         | "[BED]"       | "see the garden, or one bed and its history"
-  soil         | ""            | "compare the beds' nutrients, weed seeds and pests"
-  larder       | ""            | "see what's stored, and how long it will last"
-  almanac      | "[CROP]"      | "read about the crops"
-  notebook     | "[YEAR]"      | "read a year's gluts, gaps and bed histories"
-  help         | ""            | "see this list"
-  quit         | ""            | "leave the garden"
+pub table Verb | operands: Str     | purpose: Str {
+  sow          | "CROP BED..."     | "sow an empty bed (1 hour, or 2 if it's overgrown)"
+  weed         | "BED..."          | "pull the weeds (1 hour, or 2 if it's overgrown)"
+  compost      | "BED..."          | "spread a barrow of compost (1 hour)"
+  harvest      | "[BED...]"        | "pick a basket (1 hour); by itself, from each ripe bed"
+  clear        | "BED..."          | "pull up a crop and compost it (1 hour)"
+  preserve     | "CROP..."         | "preserve a batch, so that it keeps for months (1 hour)"
+  give         | "CROP [N]"        | "give a neighbor N portions, or all that's fresh"
+  next         | "[N]"             | "let a week pass, or up to N if nothing needs you"
+  plan         | "[CROP BED WEEK]" | "pencil in a sowing; by itself, see the year ahead"
+  unplan       | "CROP BED"        | "rub out a sowing that you penciled in"
+  look         | "[BED]"           | "see the garden, or one bed and its history"
+  soil         | ""                | "compare the beds' nutrients, weed seeds and pests"
+  larder       | ""                | "see what's stored, and how long it will last"
+  almanac      | "[CROP]"          | "read about the crops"
+  notebook     | "[YEAR]"          | "read a year's gluts, gaps and bed histories"
+  help         | ""                | "see this list"
+  quit         | ""                | "leave the garden"
 }
 
 pub fn Verb.usage(self) -> Text { "{@name} {@operands}".trim() }
@@ -50,6 +55,11 @@ fn parse_bed(word: Str) -> BedNumber {
 fn parse_count(verb: Verb, word: Str) -> Count {
   number = word.to_int() else fail Mistake.usage(verb)
   Count.of(number) else fail Mistake.usage(verb)
+}
+
+fn parse_week(word: Str) -> WeekOfYear {
+  number = word.to_int() else fail Mistake.usage(:plan)
+  WeekOfYear.of(number) else fail Mistake.usage(:plan)
 }
 
 fn for_each_bed(words: [Str], job: fn(BedNumber) -> Job) -> Command {
@@ -82,6 +92,8 @@ pub fn parse(line: Str) -> Command {
     (:give, [crop, count]) => :work([:give(parse_crop(crop), parse_count(verb, count))])
     (:next, []) => :next(1)
     (:next, [weeks]) => :next(parse_count(verb, weeks))
+    (:plan, [crop, bed, week]) => :pencil_in(parse_crop(crop), parse_bed(bed), parse_week(week))
+    (:unplan, [crop, bed]) => :rub_out(parse_crop(crop), parse_bed(bed))
     (:look, []) => :look
     (:look, [bed]) => :inspect(parse_bed(bed))
     (:soil, []) => :soil

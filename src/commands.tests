@@ -11,6 +11,8 @@ expect parse("give leeks 500") == :work([:give(:leek, 500)])
 expect parse("n") == :next(1) and parse("next 6") == :next(6)
 expect parse("") == :look and parse("look 5") == :inspect(5)
 expect parse("notebook 2") == :notebook(2)
+expect parse("Plan LEEKS 3 52") == :pencil_in(:leek, 3, 52)
+expect parse("unplan leek 3") == :rub_out(:leek, 3)
 
 expect parse("dance") fails :unknown_verb
 expect parse("sow peanuts 1") fails :unknown_crop
@@ -18,6 +20,14 @@ expect parse(each("weed 0", "weed 1 9", "look -1", "harvest kale", "sow pea 9"))
 expect parse(each("sow", "sow pea", "sow 1 2", "sow pea bean 1")) fails :usage(:sow)
 expect parse(each("next 0", "next -1", "next 99999999999999999999")) fails :usage(:next)
 expect parse(each("give pea 0", "give pea all")) fails :usage(:give)
+expect parse(each("plan lettuce 3 8", "unplan lettuce 3")) fails :unknown_crop
+expect parse(each("plan leek 9 8", "unplan leek 0")) fails :no_such_bed
+
+expect parse(
+  each("plan leek 3", "plan leek 3 0", "plan leek 3 53", "plan leek 3 may")
+) fails :usage(:plan)
+
+expect parse(each("unplan", "unplan leek", "unplan leek 3 8")) fails :usage(:unplan)
 
 test "each crop is known by its own name" {
   crop = each(Crop.all)

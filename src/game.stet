@@ -2,10 +2,11 @@
 import bytes { Bytes }
 import random
 import ./bed { Bed, Waste }
-import ./calendar { Week }
+import ./calendar { Week, WeekOfYear }
 import ./compost { CompostHeap }
 import ./crops { Crop, Family, preserve_for }
 import ./larder { Larder, Page, count_of }
+import ./plan { Entry, Plan }
 import ./soil { Soil, seeding_cover }
 import ./weather { Weather, forecast }
 
@@ -52,6 +53,7 @@ pub type Game {
   pub readonly heap: CompostHeap,
   pub readonly unpicked: List<Unpicked> = [],
   pub readonly hours_left: Size,
+  pub readonly plan: Plan = Plan(),
 }
 
 pub Game is Bytes { is_saved = true }
@@ -330,6 +332,19 @@ pub fn job_adds_no_loss(take game: Game, job: Job, number: BedNumber) -> Bool {
   var worked = copy game.bed(number)
   (worked.pass_week(game.weather())?.portions else 0)
     <= (idle.pass_week(game.weather())?.portions else 0)
+}
+
+// Makes an entry for the next time that the week comes, and returns it.
+pub fn Game.pencil_in(edit self, number: BedNumber, crop: Crop, week: WeekOfYear) -> Entry {
+  if not crop.can_be_sown(week) { fail Refusal.out_of_season(crop) }
+  entry = Entry { week: calendar.next_time(week, @week()), bed: number, crop }
+  @plan.add(entry)
+  entry
+}
+
+// Returns whether there was such an entry.
+pub fn Game.rub_out(edit self, number: BedNumber, crop: Crop) -> Bool {
+  @plan.rub_out(number, crop)
 }
 
 pub type BedNews = first_ripe(Crop) | wasted(Waste)

@@ -1,6 +1,15 @@
 import random
+import ./commands
 import ./crops { Crop }
 import ./game { BedNumber, Game, Job }
+import ./session
+
+// Types the lines that semicolons divide, and returns the reply to the last.
+pub fn typed(edit game: Game, lines: Str) -> Text {
+  var text = ""
+  for line in lines.split(';') { text = session.reply(edit game, commands.parse(line)) }
+  text
+}
 
 // Most random jobs are refused, so this player keeps trying until the hours are gone.
 pub fn busy_weekend(edit game: Game, edit rng: random.Rng) {

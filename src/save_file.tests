@@ -14,6 +14,13 @@ test "a game that was saved before plants recorded their flushes goes on, and no
   expect held == [30, 40, 30, 30]
 }
 
+test "that older game has nothing penciled in, and keeps what's penciled in next" {
+  var game = decode(first_layout) else panic("it's a sound file")
+  expect game.plan.entries.is_empty()
+  entry = game.pencil_in(4, :leek, 8)
+  expect decode(encode(game))?.plan.entries == [entry]
+}
+
 test "in that older game, the warnings give just what will rot" {
   var game = decode(first_layout) else panic("it's a sound file"), events = List<Text>()
   for week in 6..=10 {

@@ -9,7 +9,7 @@ import ./kitchen
 import ./larder { appetite }
 import ./notebook
 import ./views
-import ./wording { hours, notable_loss, portions, tally, weeks, wrapped }
+import ./wording { hours, notable_loss, portions, short_date, tally, weeks, wrapped }
 import ./weather
 
 pub const welcome = """
@@ -195,6 +195,15 @@ pub fn reply(edit game: Game, command: Command) -> Text {
       work(edit game, ripe.map(number => Job.harvest(number)))
     }
     :next(count) => pass_weeks(edit game, count)
+    :pencil_in(crop, number, week) => {
+      entry = game.pencil_in(number, crop, week) catch refusal { return explain(refusal, game) }
+      "You pencil in {crop.name} for bed {number}, in {short_date(entry.week)}."
+    }
+    :rub_out(crop, number) => if game.rub_out(number, crop) {
+      "You rub out {crop.name} for bed {number}."
+    } else {
+      "No {crop.name} is penciled in for bed {number}."
+    }
     :look => views.garden(game)
     :inspect(number) => views.bed_page(number, game.bed(number))
     :soil => views.soil_survey(game)

@@ -3,12 +3,7 @@ import ./helpers { busy_game, busy_weekend }
 
 fn Game.type(edit self, line: Str) -> Text { reply(edit self, commands.parse(line)) }
 
-// Returns the reply to the last of the lines.
-fn Game.type_all(edit self, lines: Str) -> Text {
-  var text = ""
-  for line in lines.split(';') { text = @type(line) }
-  text
-}
+fn Game.type_all(edit self, lines: Str) -> Text { helpers.typed(edit self, lines) }
 
 test "a list of jobs stops at the first that's refused" {
   var game = Game(1)

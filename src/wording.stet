@@ -21,6 +21,11 @@ pub fn date(week: Week) -> Text {
   "Year {calendar.year_of(week)}, week {number} ({calendar.month_of(number).title})"
 }
 
+// Such as "year 2, week 9".
+pub fn short_date(week: Week) -> Text {
+  "year {calendar.year_of(week)}, week {calendar.week_of_year(week)}"
+}
+
 // Breaks a long line, and indents what follows the break.
 pub fn wrapped(line: Str, indent: Str = "  ") -> Text {
   width = page_width - F64(indent.size)
@@ -47,12 +52,7 @@ pub fn setbacks(planting: Planting) -> Text? {
 
 // One line of a bed's history. A crop that's still growing has no ending.
 pub fn life_story(planting: Planting, ending: Ending?) -> Text {
-  sown = if planting.sown < 0 {
-    "inherited"
-  } else {
-    "sown year {calendar.year_of(planting.sown)}, week {calendar.week_of_year(planting.sown)}"
-  }
-
+  sown = if planting.sown < 0 { "inherited" } else { "sown {short_date(planting.sown)}" }
   var facts: List<Text> = ["{planting.picked} picked"]
   if planting.rotted > 0 { facts.push("{planting.rotted} rotted") }
   if setbacks(planting) is some(losses) { facts.push(losses) }
