@@ -302,6 +302,7 @@ pub fn Game.work(edit self, job: Job) -> Size {
     :sow(number, crop) => {
       @compost_weeds(number)
       @beds[number - 1].sow(crop, @week())
+      @plan.note_sowing(number, crop, @week())
     }
     :weed(number) => @compost_weeds(number)
     :compost(number) => {
@@ -446,6 +447,7 @@ pub fn Game.end_week(edit self) -> WeekReport {
   peelings = page.eaten.size / 4
   @heap.add(page.spoiled.size + peelings)
   @heap.pass_week(weather)
+  @plan.drop_missed(@week())
   @hours_left = @weather().hours + Int(@has_help())
   WeekReport { week, page, news }
 }

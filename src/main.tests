@@ -62,6 +62,27 @@ test "a resumed game goes on just as an unbroken one would" with scenarios {
   })
 }
 
+test "a resumed game has the entries that were penciled in" with scenarios {
+  with_game(() => {
+    _ = run_command(
+      "plot --seed 1",
+      input: "clear 1 2\nplan radish 3 2\nplan broccoli 4 14\nnext 9\nplan radish 5 1\n",
+    )
+    resumed =
+      run_command("plot", input: "sow radish 3 5\nlook\nunplan radish 5\nunplan radish 3\n").stdout
+    expect resumed.contains("\n! It's time to sow radish in bed 3.\n\nYou sow radish in bed 3")
+    expect resumed.ends_with("""
+      To sow now: radish, onion, pea, spinach.
+
+      You rub out radish for bed 5.
+
+      No radish is penciled in for bed 3.
+
+
+      """)
+  })
+}
+
 test "a file that holds something else is left alone" with scenarios {
   with_game(() => {
     expect run_command("letter", input: "next\n") == CommandResult {

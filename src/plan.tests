@@ -51,3 +51,65 @@ test "the help lists both commands" {
   var game = Game(1)
   expect typed(edit game, "help").contains(each("\nplan [CROP BED WEEK]  ", "\nunplan CROP BED  "))
 }
+
+fn warnings_on(page: Str) -> List<Str> { page.lines().filter(line => line.starts_with("! ")) }
+
+test "each due entry has a warning, after all the others, even if its bed is in use" {
+  var game = Game(1)
+  _ = typed(edit game, "plan pea 4 1; plan radish 4 1; plan onion 1 1; plan spinach 3 1")
+  expect typed(edit game, "look").ends_with("""
+    ! The table will be bare this week unless you harvest something.
+    ! It's time to sow onion in bed 1.
+    ! It's time to sow spinach in bed 3.
+    ! It's time to sow radish in bed 4.
+    ! It's time to sow pea in bed 4.
+    """)
+  expect typed(edit game, "plan spinach 3 2; unplan pea 4; look").ends_with("""
+    ! The table will be bare this week unless you harvest something.
+    ! It's time to sow onion in bed 1.
+    ! It's time to sow radish in bed 4.
+    """)
+}
+
+test "the warning comes with no hours left, and after the one about spoiling" {
+  var game = Game(1)
+  page = typed(edit game, "harvest 1 1 1; plan pea 3 3; next; next; weed 3 4 5; look")
+  expect game.hours_left == 0
+  expect warnings_on(page)
+    == ["! More than you can eat will spoil: 18 leek.", "! It's time to sow pea in bed 3."]
+}
+
+test "several weeks stop at a due entry, which waits out a frost and ends with its season" {
+  var game = Game(1)
+  _ = typed(edit game, "clear 1 2; plan onion 3 7; plan pea 4 3; plan potato 5 8; sow pea 4")
+  expect warnings_on(typed(edit game, "next 12")) == ["! It's time to sow onion in bed 3."]
+  expect game.week() + 1 == 7
+  expect warnings_on(typed(edit game, "next 12")) == ["! It's time to sow onion in bed 3."]
+  expect game.week() + 1 == 8 and game.weather() == :frost
+  expect warnings_on(typed(edit game, "next 12")) == ["! It's time to sow potato in bed 5."]
+  expect game.week() + 1 == 9 and listed(game) == "potato 5 8"
+  expect game.bed(3).planting is none and game.bed(5).planting is none
+  expect warnings_on(typed(edit game, "sow potato 5; next 3")).is_empty()
+  expect game.week() + 1 == 12 and listed(game) == ""
+}
+
+test "a sowing rubs out only this year's entry for that crop and bed, and only if it's done" {
+  var game = Game(1)
+  _ = typed(
+    edit game,
+    "next; plan radish 1 2; plan radish 3 9; plan pea 3 9; plan radish 4 9; plan radish 5 1",
+  )
+  _ = typed(edit game, "sow radish 3 5 1")
+  expect listed(game) == "radish 1 2, pea 3 9, radish 4 9, radish 5 53"
+}
+
+test "next year's entry sits out the rest of this season, and is due through all of its own" {
+  var game = Game(1), due_in = List<Int>()
+  _ = typed(edit game, "next; next; next; next; next; next; plan onion 3 6")
+  while game.week() < 3 * 52 {
+    if typed(edit game, "next").contains("time to sow") { due_in.push(game.week() + 1) }
+    expect game.plan.entries.is_empty() == (game.week() + 1 > 52 + 8)
+  }
+
+  expect due_in == [52 + 6, 52 + 7, 52 + 8]
+}

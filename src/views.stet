@@ -76,7 +76,7 @@ pub fn warning_comes_true(number: BedNumber, take bed: Bed, weather: Weather) ->
   }
 }
 
-// What the player will lose if this week passes with nothing more done.
+// What the player will lose or miss if this week passes with nothing more done.
 pub fn warnings(game: Game) -> List<Text> {
   // No bed's warning is left out.
   claim every index in 0..8 {
@@ -105,6 +105,10 @@ pub fn warnings(game: Game) -> List<Text> {
   spoiling = game.larder.outlook().spoiling_this_week
   if not spoiling.is_empty() {
     found.push("More than you can eat will spoil: {tally(spoiling)}.")
+  }
+
+  for entry in game.plan.due(game.week(), game.weather()) {
+    found.push("It's time to sow {entry.crop.name} in bed {entry.bed}.")
   }
 
   found
