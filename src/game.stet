@@ -364,7 +364,9 @@ spec fn bed_after_week(before: Bed, weather: Weather) -> Bed {
   after
 }
 
-pub fn Game.end_week(edit self) -> WeekReport {
+// Lets a week of this weather pass, and begins the next weekend. It never asks the forecast, so it
+// serves for an imagined week as well as a real one.
+pub fn Game.pass_week(edit self, weather: Weather, next_weather: Weather) -> WeekReport {
   // The week goes on record, with nothing added to its harvest. It's bare just if nothing was
   // stored.
   claim @larder.past == old @larder.past + [result.page]
@@ -375,11 +377,9 @@ pub fn Game.end_week(edit self) -> WeekReport {
   claim result.page.given == old @larder.this_week.given and @larder.this_week.given.is_empty()
   claim is_permutation(old @larder.stored, result.page.eaten + result.page.spoiled + @larder.stored)
 
-  // The larder has one week's meals, and each bed one week of the weather that was forecast.
+  // The larder has one week's meals, and each bed one week of the weather.
   claim @larder == larder_after_week(old @larder)
-  claim every index in 0..8 {
-    @beds[index] == bed_after_week((old @beds)[index], (old self).weather())
-  }
+  claim every index in 0..8 { @beds[index] == bed_after_week((old @beds)[index], weather) }
 
   claim @seed == old @seed and result.week == (old self).week()
 
@@ -392,7 +392,7 @@ pub fn Game.end_week(edit self) -> WeekReport {
 
   // A tenth of what hasn't yet rotted does so, but only in growing weather.
   claim @heap.rotted_scraps() - (old @heap).rotted_scraps()
-    == if (old self).weather().is_growing {
+    == if weather.is_growing {
       (@heap.scraps() - (old @heap).rotted_scraps()).ceil_div(10)
     } else {
       0
@@ -412,10 +412,9 @@ pub fn Game.end_week(edit self) -> WeekReport {
   }
 
   // Hours can't be saved up.
-  claim @hours_left == @weather().hours + Int(@has_help())
+  claim @hours_left == next_weather.hours + Int(@has_help())
 
   week = @week()
-  weather = @weather()
   var news = List<(BedNumber, BedNews)>()
   for number in 1..9 {
     invariant every index in 0..8 {
@@ -448,6 +447,20 @@ pub fn Game.end_week(edit self) -> WeekReport {
   @heap.add(page.spoiled.size + peelings)
   @heap.pass_week(weather)
   @plan.drop_missed(@week())
-  @hours_left = @weather().hours + Int(@has_help())
+  @hours_left = next_weather.hours + Int(@has_help())
   WeekReport { week, page, news }
+}
+
+pub fn Game.end_week(edit self) -> WeekReport {
+  // Just one week passes, with the weather that was forecast, and nothing else changes.
+  claim Game.pass_week.calls.size == 1
+  claim before Game.pass_week(state, weather, _) {
+    identical(state, old self) and weather == (old self).weather()
+  }
+
+  claim any Game.pass_week(after, _, next_weather) returned report {
+    identical(self, after) and next_weather == @weather() and result == report
+  }
+
+  @pass_week(@weather(), forecast(@seed, @week() + 1))
 }

@@ -180,3 +180,9 @@ test "even the eighth year of neglected potatoes has something to pick when it's
   expect game.end_week().news == [(3, :first_ripe(:potato))]
   expect game.work(:harvest(3)) == 1 and game.bed(3).planting is none
 }
+
+test "a week can pass under other weather than the forecast's" {
+  var game = mild_game()
+  _ = game.pass_week(:deep_freeze, :cold)
+  expect game.bed(2).history.last()?.ending == :frozen and game.hours_left == 3
+}

@@ -9,15 +9,16 @@ import ./session
 import ./views
 
 // The game changes only in reply to a command, and food comes and goes only by the rules that
-// `Game.work` and `Game.end_week` claim.
+// `Game.work` and `Game.pass_week` claim.
 claim never uses Game.new except [begin]
 claim never uses Game.work except [session.reply]
 claim never uses Game.end_week except [session.reply]
+claim never uses Game.pass_week except [Game.end_week]
 claim never uses Larder.add except [Game.work]
 claim never uses Larder.preserve except [Game.work]
 claim never uses Larder.give except [Game.work]
 claim never uses Larder.give_fresh except [Game.work]
-claim never uses Larder.end_week except [Game.end_week]
+claim never uses Larder.end_week except [Game.pass_week]
 
 // Feed a family from eight vegetable beds, and leave its table bare for as few weeks as you can.
 data Options {
