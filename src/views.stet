@@ -16,7 +16,9 @@ const low_level = enough - 100
 // The warning about weeds begins at this cover, which leaves at least a weekend to pull them.
 const flowering_cover = seeding_cover - 10
 
-fn weeks_left(planting: Planting) -> Int { habit(planting.crop).lifespan() - planting.age }
+pub fn is_low(level: Level) -> Bool { level < low_level }
+
+pub fn weeks_left(planting: Planting) -> Int { habit(planting.crop).lifespan() - planting.age }
 
 fn progress(planting: Planting) -> Text {
   to_wait = habit(planting.crop).ripens - planting.age
@@ -26,8 +28,8 @@ fn progress(planting: Planting) -> Text {
 
 fn troubles(soil: Soil) -> Text {
   var found = List<Text>()
-  if soil.nitrogen < low_level { found.push("low N") }
-  if soil.potash < low_level { found.push("low K") }
+  if is_low(soil.nitrogen) { found.push("low N") }
+  if is_low(soil.potash) { found.push("low K") }
   worst = Family.all.max_by(family => soil.pests_of(family)) else panic("there are families")
   if soil.loss_to_pests(worst) >= notable_loss { found.push(worst.pest) }
   found.join(", ")
@@ -43,7 +45,7 @@ fn bed_row(number: BedNumber, bed: Bed) -> List<Text> {
   ["{number}"] + cells + ["{bed.soil.weed_cover}%", troubles(bed.soil)]
 }
 
-fn crop_warning(number: BedNumber, bed: Bed, weather: Weather) -> Text? {
+pub fn crop_warning(number: BedNumber, bed: Bed, weather: Weather) -> Text? {
   // No ripe food is lost without a warning.
   claim if bed.loss_in_week(weather) > 0 { result is not none }
 

@@ -32,10 +32,12 @@ pub fn wrapped(line: Str, indent: Str = "  ") -> Text {
   wrapping.at_spaces(line, width, piece => F64(piece.size)).join("\n{indent}")
 }
 
+// In the almanac's order.
+pub fn crops_in(food: [Portion]) -> List<Crop> { Crop.all.filter(crop => count_of(food, crop) > 0) }
+
 // Such as "12 kale, 3 leek".
 pub fn tally(food: [Portion]) -> Text {
-  crops = Crop.all.filter(crop => count_of(food, crop) > 0)
-  crops.map(crop => "{count_of(food, crop)} {crop.name}").join(", ")
+  crops_in(food).map(crop => "{count_of(food, crop)} {crop.name}").join(", ")
 }
 
 // Such as "lost 12% to weeds, 30% to clubroot".

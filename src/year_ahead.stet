@@ -1,0 +1,98 @@
+// Plays the next 52 weeks on a copy of the game, as an imagined gardener would.
+import ./calendar { Week, WeekOfYear, weeks_per_year }
+import ./crops { fresh_weeks }
+import ./game { BedNumber, Game, Job }
+import ./plan { Entry }
+import ./views
+import ./weather { Weather }
+import ./wording
+
+// The gardener weeds a bed from this cover on.
+const weedy_cover = 30
+
+table usual_weather(week: WeekOfYear) -> Weather {
+  5..=34 => :mild
+  _      => :frost
+}
+
+// The weather that the plan supposes for a week, when it's made in the week `now`.
+pub fn supposed_weather(week: Week, now: Week, weather_now: Weather) -> Weather {
+  if week == now { weather_now } else { usual_weather(calendar.week_of_year(week)) }
+}
+
+// The beds that have a crop, beginning with the one that has the fewest weeks left.
+fn harvest_order(game: Game) -> List<BedNumber> {
+  game.numbers_where(bed => bed.planting is not none).sorted_by(number => {
+    views.weeks_left(game.bed(number).planting else panic("the bed has a crop"))
+  })
+}
+
+fn is_pressing(game: Game, number: BedNumber, weather: Weather, due: [Entry]) -> Bool {
+  planting = game.bed(number).planting else return false
+  views.crop_warning(number, game.bed(number), weather) is not none
+    or due.any(entry => entry.bed == number)
+    or views.weeks_left(planting) <= fresh_weeks(planting.crop)
+}
+
+// The jobs that the gardener would like to do now, with the first choice first.
+fn wishes(game: Game, weather: Weather) -> List<Job> {
+  due = game.plan.due(game.week(), weather)
+  planted = harvest_order(game)
+  var jobs = List<Job>()
+  if game.larder.stored.is_empty() {
+    for number in planted { jobs.push(:harvest(number)) }
+  }
+
+  for entry in due { jobs.push(:sow(entry.bed, entry.crop)) }
+  for crop in wording.crops_in(game.larder.outlook().spoiling_this_week) {
+    jobs.push(:preserve(crop))
+  }
+
+  for number in planted {
+    if is_pressing(game, number, weather, due) { jobs.push(:harvest(number)) }
+  }
+
+  for number in game.numbers_where(bed => bed.soil.weed_cover >= weedy_cover) {
+    jobs.push(:weed(number))
+  }
+
+  for number in game.numbers_where(
+    bed => views.is_low(bed.soil.nitrogen) or views.is_low(bed.soil.potash)
+  ) {
+    jobs.push(:compost(number))
+  }
+
+  jobs
+}
+
+fn next_job(game: Game, weather: Weather) -> Job? {
+  wishes(game, weather).first_where(job => game.refusal(job) is none)
+}
+
+// For each bed, whether it had ripe food before the jobs, and whether it had a crop after them.
+pub data Weekend { was_ripe: List<Bool>, jobs: List<Job>, is_planted: List<Bool> }
+
+fn work_weekend(edit game: Game, weather: Weather) -> Weekend {
+  was_ripe = game.beds.map(bed => bed.ripe() > 0)
+  var jobs = List<Job>()
+  while next_job(game, weather) is some(job) {
+    _ = game.work(job) catch _ { panic("the job isn't one that's refused") }
+    jobs.push(job)
+  }
+
+  Weekend { was_ripe, jobs, is_planted: game.beds.map(bed => bed.planting is not none) }
+}
+
+// `after` is the game as the last of the weeks left it.
+pub data Year { weekends: List<Weekend>, after: Game }
+
+pub fn imagine(take game: Game, weather_in: fn(Week) -> Weather) -> Year {
+  var weekends = List<Weekend>()
+  for _ in 0..weeks_per_year {
+    weather = weather_in(game.week())
+    weekends.push(work_weekend(edit game, weather))
+    _ = game.pass_week(weather, weather_in(game.week() + 1))
+  }
+
+  Year { weekends, after: game }
+}
