@@ -9,6 +9,7 @@ pub type Command =
   | next(weeks: Count)
   | pencil_in(Crop, BedNumber, WeekOfYear)
   | rub_out(Crop, BedNumber)
+  | look_ahead
   | look
   | inspect(BedNumber)
   | soil
@@ -92,6 +93,7 @@ pub fn parse(line: Str) -> Command {
     (:give, [crop, count]) => :work([:give(parse_crop(crop), parse_count(verb, count))])
     (:next, []) => :next(1)
     (:next, [weeks]) => :next(parse_count(verb, weeks))
+    (:plan, []) => :look_ahead
     (:plan, [crop, bed, week]) => :pencil_in(parse_crop(crop), parse_bed(bed), parse_week(week))
     (:unplan, [crop, bed]) => :rub_out(parse_crop(crop), parse_bed(bed))
     (:look, []) => :look

@@ -11,7 +11,7 @@ expect parse("give leeks 500") == :work([:give(:leek, 500)])
 expect parse("n") == :next(1) and parse("next 6") == :next(6)
 expect parse("") == :look and parse("look 5") == :inspect(5)
 expect parse("notebook 2") == :notebook(2)
-expect parse("Plan LEEKS 3 52") == :pencil_in(:leek, 3, 52)
+expect parse("plan") == :look_ahead and parse("Plan LEEKS 3 52") == :pencil_in(:leek, 3, 52)
 expect parse("unplan leek 3") == :rub_out(:leek, 3)
 
 expect parse("dance") fails :unknown_verb

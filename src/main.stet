@@ -7,13 +7,14 @@ import ./larder { Larder }
 import ./save_file { SaveFile }
 import ./session
 import ./views
+import ./year_ahead
 
 // The game changes only in reply to a command, and food comes and goes only by the rules that
 // `Game.work` and `Game.pass_week` claim.
 claim never uses Game.new except [begin]
 claim never uses Game.work except [session.reply]
 claim never uses Game.end_week except [session.reply]
-claim never uses Game.pass_week except [Game.end_week]
+claim never uses Game.pass_week except [Game.end_week, year_ahead.imagine]
 claim never uses Larder.add except [Game.work]
 claim never uses Larder.preserve except [Game.work]
 claim never uses Larder.give except [Game.work]

@@ -1,7 +1,7 @@
 // The annual notebook: a year's gaps, its gluts, and what each bed has grown.
 import unicode
 import ./bed { Bed, Planting }
-import ./calendar { Month, describe_span, weeks_per_year }
+import ./calendar { Week, describe_span, weeks_per_year }
 import ./crops { Crop, habit }
 import ./game { Count, Game }
 import ./larder { Page, appetite, count_of }
@@ -32,16 +32,21 @@ fn mark(page: Page) -> Str {
   if page.is_bare() { "." } else if page.eaten.size < appetite { "+" } else { "#" }
 }
 
-fn table_chart(pages: [Page]) -> Text {
-  var months = ""
-  for month in Month.all {
-    months = months.pad_end(month.first_week - 1) + month.title[..3]
+// Each month's name over its first week, in a row of 52 weeks.
+pub fn month_row(start: Week) -> Text {
+  var row = ""
+  for column in 0..weeks_per_year {
+    week = calendar.week_of_year(start + column)
+    month = calendar.month_of(week)
+    if month.first_week == week { row = row.pad_end(column) + month.title[..3] }
   }
 
-  "{months}\n{pages.map(page => mark(page)).join("")}\n(# full, + something, . bare)"
+  row
 }
 
-// Each run of bare weeks, as its first and last week of the year.
+pub fn table_row(pages: [Page]) -> Text { pages.map(page => mark(page)).join("") }
+
+// Each run of bare weeks, as the numbers of its first and last page, counting from 1.
 fn gaps(pages: [Page]) -> List<(Int, Int)> {
   var runs = List<(Int, Int)>()
   for index, page in pages {
@@ -54,6 +59,15 @@ fn gaps(pages: [Page]) -> List<(Int, Int)> {
   }
 
   runs
+}
+
+// The gaps in up to 52 weeks, which begin with `start`. A year's end splits a gap.
+pub fn gap_listing(pages: [Page], start: Week) -> Text {
+  gone = calendar.week_of_year(start) - 1
+  this_year = pages.first_items(weeks_per_year - gone)
+  spans = gaps(this_year).map(((first, last)) => describe_span(gone + first, gone + last))
+    + gaps(pages[this_year.size..]).map(((first, last)) => describe_span(first, last))
+  listing("Gaps", spans)
 }
 
 // What became of one crop in one year. `unpicked` rotted in the beds, and was composted too.
@@ -154,6 +168,10 @@ fn bed_history(number: Int, bed: Bed, year: Count) -> List<Text> {
     )
   }
 
+  bed_entry(number, stories)
+}
+
+pub fn bed_entry(number: Int, stories: [Text]) -> List<Text> {
   List.filled_by(stories.size, at => {
     label = if at == 0 { "Bed {number}" } else { "" }
     label.pad_end(7) + wrapped(stories[at], " ".repeat(9))
@@ -167,6 +185,7 @@ fn listing(title: Str, items: [Text]) -> Text {
 pub fn page(game: Game, year: Count) -> Text {
   require has_begun(game, year)
 
+  start = (year - 1) * weeks_per_year
   pages = ended_weeks(game, year)
   full = pages.count(week => week.eaten.size == appetite)
   so_far = if pages.size < weeks_per_year { " so far" } else { "" }
@@ -178,9 +197,11 @@ pub fn page(game: Game, year: Count) -> Text {
   var lines: List<Text> = [
     "== Notebook for year {year}{so_far} ==",
     "The table was bare for {bare_weeks(game, year)} of {weeks(pages.size)}, and full for {full}.",
-    table_chart(pages),
+    month_row(start),
+    table_row(pages),
+    "(# full, + something, . bare)",
     "",
-    listing("Gaps", gaps(pages).map(((first, last)) => describe_span(first, last))),
+    gap_listing(pages, start),
     listing("Gluts", gluts.map(entry => "{entry.crop.name} ({entry.surplus()} too many)")),
     "",
     ledger(accounts),

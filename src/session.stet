@@ -8,6 +8,7 @@ import ./game { BedNews, BedNumber, Count, Game, Job, Refusal, WeekReport, gener
 import ./kitchen
 import ./larder { appetite }
 import ./notebook
+import ./plan_page
 import ./views
 import ./wording { hours, notable_loss, portions, short_date, tally, weeks, wrapped }
 import ./weather
@@ -204,6 +205,7 @@ pub fn reply(edit game: Game, command: Command) -> Text {
     } else {
       "No {crop.name} is penciled in for bed {number}."
     }
+    :look_ahead => plan_page.page(game, game.weather())
     :look => views.garden(game)
     :inspect(number) => views.bed_page(number, game.bed(number))
     :soil => views.soil_survey(game)

@@ -1,0 +1,175 @@
+import ./helpers { typed }
+
+fn plan_after(seed: u32, lines: Str) -> Text {
+  var game = Game(seed)
+  typed(edit game, "{lines}; plan")
+}
+
+test "a new garden, with nothing penciled in" {
+  expect plan_after(1, "look") == """
+    == Plan from year 1, week 1 ==
+           Mar Apr May  Jun Jul Aug  Sep Oct Nov  Dec Jan Feb
+    Bed 1  ***.................................................
+    Bed 2  ----******..........................................
+    Bed 3  ....................................................
+    Bed 4  ....................................................
+    Bed 5  ....................................................
+    Bed 6  ....................................................
+    Bed 7  ....................................................
+    Bed 8  ....................................................
+    Table  #+##+#+#+#+.........................................
+    (Beds: * ripe, - growing. Table: # full, + something, . bare)
+    This supposes usual weather, and that you keep up with the work.
+
+    Gaps: weeks 12-52 (May to February).
+
+    Bed 1  leek (inherited): 60 picked
+    Bed 2  broccoli (inherited): 60 picked
+    Bed 3  fallow
+    Bed 4  fallow
+    Bed 5  fallow
+    Bed 6  fallow
+    Bed 7  fallow
+    Bed 8  fallow
+    """
+}
+
+test "entries wait for their beds, and one finds no room" {
+  lines = "plan spinach 1 6; plan carrot 3 3; plan zucchini 1 15; plan leek 2 8; plan onion 2 4; "
+    + "plan kale 3 20; plan potato 4 12; plan bean 5 18; plan fava 4 31"
+  expect plan_after(1, lines) == """
+    == Plan from year 1, week 1 ==
+           Mar Apr May  Jun Jul Aug  Sep Oct Nov  Dec Jan Feb
+    Bed 1  ****.------****------************...................
+    Bed 2  ----******-----------------------*****************..
+    Bed 3  ..-------------*****-------------------*************
+    Bed 4  ...........-----------------**----------------------
+    Bed 5  .................---------********..................
+    Bed 6  ....................................................
+    Bed 7  ....................................................
+    Bed 8  ....................................................
+    Table  #+#####+++.++++#+#+#+###############################
+    (Beds: * ripe, - growing. Table: # full, + something, . bare)
+    This supposes usual weather, and that you keep up with the work.
+
+    Gaps: week 11 (May).
+
+    Bed 1  leek (inherited): 60 picked
+           spinach (sown year 1, week 6): 32 picked
+           zucchini (sown year 1, week 15): 163 picked
+    Bed 2  broccoli (inherited): 60 picked
+           leek (sown year 1, week 10): 56 picked
+           onion (penciled in for week 4): no room or time
+    Bed 3  carrot (sown year 1, week 3): 59 picked
+           kale (sown year 1, week 20): 60 picked; still growing
+    Bed 4  potato (sown year 1, week 12): 102 picked
+           fava (sown year 1, week 31): 0 picked; still growing
+    Bed 5  bean (sown year 1, week 18): 70 picked; 10 rotted
+    Bed 6  fallow
+    Bed 7  fallow
+    Bed 8  fallow
+    """
+}
+
+test "a plan that's made partway through a weekend runs on into the next year" {
+  lines = "harvest 1 1; sow pea 3; sow radish 4; next; next; "
+    + "plan radish 4 1; plan onion 5 2; plan carrot 6 3; give leek 12; weed 7"
+  expect plan_after(1, lines) == """
+    == Plan from year 1, week 3 ==
+             Apr May  Jun Jul Aug  Sep Oct Nov  Dec Jan Feb  Mar
+    Bed 1  *...................................................
+    Bed 2  --******............................................
+    Bed 3  ----------****......................................
+    Bed 4  --*...............................................--
+    Bed 5  ...................................................-
+    Bed 6  -------------******.................................
+    Bed 7  ....................................................
+    Bed 8  ....................................................
+    Table  #+#+#+##+.++++#+#+#.................................
+    (Beds: * ripe, - growing. Table: # full, + something, . bare)
+    This supposes usual weather, and that you keep up with the work.
+
+    Gaps: week 12 (May), weeks 22-52 (August to February), weeks 1-2 (March).
+
+    Bed 1  leek (inherited): 60 picked
+    Bed 2  broccoli (inherited): 60 picked
+    Bed 3  pea (sown year 1, week 1): 44 picked
+    Bed 4  radish (sown year 1, week 1): 20 picked
+           radish (sown year 2, week 1): 0 picked; still growing
+    Bed 5  onion (sown year 2, week 2): 0 picked; still growing
+    Bed 6  carrot (sown year 1, week 3): 54 picked
+    Bed 7  fallow
+    Bed 8  fallow
+    """
+}
+
+test "a year with no gap, which begins in a frost" {
+  lines = "plan spinach 1 6; plan carrot 3 3; plan zucchini 1 15; plan kale 2 14; plan kale 3 20"
+  expect plan_after(2, lines) == """
+    == Plan from year 1, week 1 ==
+           Mar Apr May  Jun Jul Aug  Sep Oct Nov  Dec Jan Feb
+    Bed 1  ****.------****------************...................
+    Bed 2  ----******...--------------------**************.....
+    Bed 3  ..-------------*****-------------------*************
+    Bed 4  ....................................................
+    Bed 5  ....................................................
+    Bed 6  ....................................................
+    Bed 7  ....................................................
+    Bed 8  ....................................................
+    Table  #+##+#+#+#+++++#+#+#+############++++++++#++#++#++++
+    (Beds: * ripe, - growing. Table: # full, + something, . bare)
+    This supposes usual weather, and that you keep up with the work.
+
+    Gaps: none.
+
+    Bed 1  leek (inherited): 60 picked
+           spinach (sown year 1, week 6): 32 picked
+           zucchini (sown year 1, week 15): 168 picked
+    Bed 2  broccoli (inherited): 60 picked
+           kale (sown year 1, week 14): 70 picked
+    Bed 3  carrot (sown year 1, week 3): 56 picked
+           kale (sown year 1, week 20): 65 picked; still growing
+    Bed 4  fallow
+    Bed 5  fallow
+    Bed 6  fallow
+    Bed 7  fallow
+    Bed 8  fallow
+    """
+}
+
+test "crops that are already gone are left out, and the last week has its month's name" {
+  lines = "clear 1 2; plan radish 3 2; plan broccoli 4 14; next 9; plan radish 5 1"
+  expect plan_after(1, lines) == """
+    == Plan from year 1, week 2 ==
+              Apr May  Jun Jul Aug  Sep Oct Nov  Dec Jan Feb  Mar
+    Bed 1  ....................................................
+    Bed 2  ....................................................
+    Bed 3  ----*...............................................
+    Bed 4  ............--------------------------------------**
+    Bed 5  ...................................................-
+    Bed 6  ....................................................
+    Bed 7  ....................................................
+    Bed 8  ....................................................
+    Table  ....#+............................................++
+    (Beds: * ripe, - growing. Table: # full, + something, . bare)
+    This supposes usual weather, and that you keep up with the work.
+
+    Gaps: weeks 2-5 (March to April), weeks 8-51 (April to February).
+
+    Bed 1  fallow
+    Bed 2  fallow
+    Bed 3  radish (sown year 1, week 2): 20 picked
+    Bed 4  broccoli (sown year 1, week 14): 20 picked; still growing
+    Bed 5  radish (sown year 2, week 1): 0 picked; still growing
+    Bed 6  fallow
+    Bed 7  fallow
+    Bed 8  fallow
+    """
+}
+
+test "an entry isn't taken for sown because the player sowed that crop just before making it" {
+  expect plan_after(1, "sow onion 3; plan onion 3 1").contains("""
+    \n       onion (penciled in for week 1): no room or time
+    Bed 4  fallow
+    """)
+}
