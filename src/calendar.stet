@@ -36,9 +36,14 @@ pub fn month_of(week: WeekOfYear) -> Month {
   Month.all.last_where(month => month.first_week <= week) else panic("March begins in week 1")
 }
 
+// Such as "weeks 5-16".
+pub fn describe_weeks(first: WeekOfYear, last: WeekOfYear) -> Text {
+  if first == last { "week {first}" } else { "weeks {first}-{last}" }
+}
+
 // Such as "weeks 5-16 (April to June)".
 pub fn describe_span(first: WeekOfYear, last: WeekOfYear) -> Text {
-  weeks = if first == last { "week {first}" } else { "weeks {first}-{last}" }
+  weeks = describe_weeks(first, last)
   (from, to) = (month_of(first), month_of(last))
   if from == to { "{weeks} ({from.title})" } else { "{weeks} ({from.title} to {to.title})" }
 }

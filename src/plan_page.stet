@@ -1,10 +1,12 @@
 // The page that shows how the year ahead would go.
+import ./calendar { Week, week_of_year }
+import ./crops { Crop, habit }
 import ./game { BedNumber, Game }
+import ./larder { Page }
 import ./notebook
 import ./plan { Entry }
-import ./calendar
 import ./weather { Weather }
-import ./wording { life_story, short_date }
+import ./wording { life_story, short_date, wrapped }
 import ./year_ahead { Weekend, Year, imagine, supposed_weather }
 
 fn bed_row(weekends: [Weekend], number: BedNumber) -> Text {
@@ -21,6 +23,38 @@ fn bed_row(weekends: [Weekend], number: BedNumber) -> Text {
   marks.join("")
 }
 
+// The weeks from `now` on in which the crop could be sown, to be bearing in the week `wanted`.
+fn weeks_to_sow(crop: Crop, wanted: Week, now: Week) -> List<Week> {
+  growth = habit(crop)
+  var weeks = List<Week>()
+  for week in max(now, wanted - growth.lifespan() + 1)..wanted - growth.ripens + 1 {
+    if crop.can_be_sown(week_of_year(week)) { weeks.push(week) }
+  }
+
+  weeks
+}
+
+// Such as "radish in weeks 6-8". No crop bears for as long as it's out of season, so its sowing
+// weeks are always one run.
+fn suggestion(crop: Crop, wanted: Week, now: Week) -> Text? {
+  weeks = weeks_to_sow(crop, wanted, now)
+  (first, last) = (week_of_year(try weeks.first()), week_of_year(try weeks.last()))
+  "{crop.name} in {calendar.describe_weeks(first, last)}"
+}
+
+// What to sow for the first bare week that a sowing could still reach. The pages begin with `now`.
+fn advice(pages: [Page], now: Week) -> Text? {
+  for offset, week in pages {
+    if not week.is_bare() { continue }
+    suggestions = Crop.all.filter_map(crop => suggestion(crop, now + offset, now))
+    if not suggestions.is_empty() {
+      return wrapped("To fill week {week_of_year(now + offset)}, try: {suggestions.join(", ")}.")
+    }
+  }
+
+  none
+}
+
 fn was_sown(entry: Entry, year: Year) -> Bool {
   year.weekends.any(weekend => weekend.jobs.has(:sow(entry.bed, entry.crop)))
 }
@@ -33,7 +67,7 @@ fn bed_stories(game: Game, year: Year, number: BedNumber) -> List<Text> {
   if bed.planting is some(planting) { stories.push(life_story(planting, none)) }
   for entry in game.plan.entries {
     if entry.bed == number and not was_sown(entry, year) {
-      week = calendar.week_of_year(entry.week)
+      week = week_of_year(entry.week)
       stories.push("{entry.crop.name} (penciled in for week {week}): no room or time")
     }
   }
@@ -55,8 +89,9 @@ pub fn page(game: Game, weather_now: Weather) -> Text {
     "This supposes usual weather, and that you keep up with the work.",
     "",
     notebook.gap_listing(pages, now),
-    "",
   ])
+  if advice(pages, now) is some(line) { lines.push(line) }
+  lines.push("")
   for number in 1..=8 {
     lines.append(notebook.bed_entry(number, bed_stories(game, year, number)))
   }

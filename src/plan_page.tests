@@ -1,3 +1,4 @@
+import ./almanac
 import ./helpers { typed }
 
 fn plan_after(seed: u32, lines: Str) -> Text {
@@ -22,6 +23,7 @@ test "a new garden, with nothing penciled in" {
     This supposes usual weather, and that you keep up with the work.
 
     Gaps: weeks 12-52 (May to February).
+    To fill week 12, try: radish in weeks 6-8, spinach in weeks 2-6.
 
     Bed 1  leek (inherited): 60 picked
     Bed 2  broccoli (inherited): 60 picked
@@ -53,6 +55,7 @@ test "entries wait for their beds, and one finds no room" {
     This supposes usual weather, and that you keep up with the work.
 
     Gaps: week 11 (May).
+    To fill week 11, try: radish in weeks 5-7, spinach in weeks 1-5.
 
     Bed 1  leek (inherited): 60 picked
            spinach (sown year 1, week 6): 32 picked
@@ -90,6 +93,7 @@ test "a plan that's made partway through a weekend runs on into the next year" {
     This supposes usual weather, and that you keep up with the work.
 
     Gaps: week 12 (May), weeks 22-52 (August to February), weeks 1-2 (March).
+    To fill week 12, try: radish in weeks 6-8, spinach in weeks 3-6.
 
     Bed 1  leek (inherited): 60 picked
     Bed 2  broccoli (inherited): 60 picked
@@ -155,6 +159,7 @@ test "crops that are already gone are left out, and the last week has its month'
     This supposes usual weather, and that you keep up with the work.
 
     Gaps: weeks 2-5 (March to April), weeks 8-51 (April to February).
+    To fill week 8, try: radish in weeks 2-4, spinach in week 2.
 
     Bed 1  fallow
     Bed 2  fallow
@@ -172,4 +177,41 @@ test "an entry isn't taken for sown because the player sowed that crop just befo
     \n       onion (penciled in for week 1): no room or time
     Bed 4  fallow
     """)
+}
+
+// A table on which only these weeks are bare, counting from 0.
+fn bare_in(offsets: [Int]) -> List<Page> {
+  fed = Page { eaten: [larder.Portion { crop: :leek, good_through: 0 }] }
+  List.filled_by(52, offset => if offsets.has(offset) { Page {} } else { fed })
+}
+
+test "bare weeks that no sowing can reach are passed over, and may leave no advice" {
+  expect advice(bare_in([0, 3]), 0) is none
+  expect advice(bare_in([0, 3, 4, 5]), 0) == "To fill week 5, try: radish in week 1."
+  expect advice(bare_in([10, 15]), 37) is none
+}
+
+test "the sowing may be this year's or next year's, and a long list is wrapped" {
+  expect advice(bare_in([30]), 30) == """
+    To fill week 9, try: radish in weeks 3-5, fava in weeks 31-33, spinach in
+      weeks 1-3.
+    """
+}
+
+test "a suggestion has just the weeks that the almanac's columns allow" {
+  row = almanac.overview().lines()[each(1..=17)].words().map(word => Text(word))
+  crop = Crop.from_name(row[0]) else panic("the row is a crop's")
+  [from, to, ripens, bears] = "{row[2]}-{row[3]}-{row[4]}".split('-')
+      .filter_map(word => word.to_int())
+    else panic("four numbers")
+  for now in 0..52 {
+    for wanted in now..now + 52 {
+      weeks = List.filled_by(52, offset => now + offset).filter(week => {
+        from <= week % 52 + 1 <= to and week + ripens <= wanted < week + ripens + bears
+      })
+
+      expect weeks_to_sow(crop, wanted, now) == weeks
+      for at in 1..weeks.size { expect weeks[at] % 52 == weeks[at - 1] % 52 + 1 }
+    }
+  }
 }
