@@ -1,4 +1,4 @@
-import ./helpers { busy_game }
+import ./helpers { busy_game, planned_game, typed }
 
 // Its first three weeks are mild, so each has four hours.
 fn mild_game() -> Game {
@@ -185,4 +185,14 @@ test "a week can pass under other weather than the forecast's" {
   var game = mild_game()
   _ = game.pass_week(:deep_freeze, :cold)
   expect game.bed(2).history.last()?.ending == :frozen and game.hours_left == 3
+}
+
+test "the plan is the same whatever weather the later weeks will really have" (
+  seed: u32,
+  weeks: u8,
+) {
+  var game = planned_game(seed, weeks), other = copy game
+  other.seed +%= 1
+  while other.weather() != game.weather() { other.seed +%= 1 }
+  expect typed(edit other, "plan") == typed(edit game, "plan")
 }

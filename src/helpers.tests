@@ -39,3 +39,16 @@ pub fn busy_game(seed: u32, weeks: Int) -> Game {
 
   game
 }
+
+// A busy game, partway through a weekend, with up to 30 entries.
+pub fn planned_game(seed: u32, weeks: Int) -> Game {
+  var game = busy_game(seed, weeks), rng = random.stream(seed, weeks)
+  if rng.below(2) == 0 { _ = typed(edit game, "harvest") }
+  for _ in 0..rng.below(31) {
+    crop = Crop.all[rng.below(Crop.all.size)]
+    (first, last) = crops.sowing_weeks(crop)
+    _ = typed(edit game, "plan {crop.name} {rng.between(1, 8)} {rng.between(first, last)}")
+  }
+
+  game
+}

@@ -1,3 +1,4 @@
+import random
 import ./game { Game }
 import ./helpers { busy_game, typed }
 
@@ -112,4 +113,61 @@ test "next year's entry sits out the rest of this season, and is due through all
   }
 
   expect due_in == [52 + 6, 52 + 7, 52 + 8]
+}
+
+// A slow model of the entries, by the ticket's words: the date of each bed's entry for each crop.
+type Dates = Map<(Int, Crop), Int>
+
+fn model_warnings(dates: Dates, week: Int, sky: Weather) -> List<Text> {
+  var found = List<Text>()
+  for date in week / 52 * 52..=week {
+    for bed in 1..=8 {
+      for crop in Crop.all {
+        if dates.get((bed, crop)) == date and not kills(sky, crop.hardiness) {
+          found.push("! It's time to sow {crop.name} in bed {bed}.")
+        }
+      }
+    }
+  }
+
+  found
+}
+
+test "in drawn games, the warnings are the model's, and no later weekend with one is passed" (
+  seed: u32,
+) {
+  var game = Game(seed), rng = random.new(seed), dates = Dates()
+  while game.week() < 2 * 52 {
+    now = game.week()
+    (bed, crop) = (rng.between(2, 4), [Crop.radish, :potato, :onion, :fava][rng.below(4)])
+    (first, last) = crops.sowing_weeks(crop)
+    match rng.below(10) {
+      0..=2 => {
+        week = rng.between(max(first - 1, 1), last + 1)
+        _ = typed(edit game, "plan {crop.name} {bed} {week}")
+        if first <= week <= last {
+          dates[(bed, crop)] = now / 52 * 52 + week - 1 + if week - 1 < now % 52 { 52 } else { 0 }
+        }
+      }
+      3 => expect typed(edit game, "unplan {crop.name} {bed}").starts_with("You rub out")
+        == (dates.swap_remove((bed, crop)) is not none)
+      4..=5 => if typed(edit game, "sow {crop.name} {bed}").starts_with("You sow") {
+        dates.retain((key, date) => key != (bed, crop) or date / 52 != now / 52)
+      }
+      else => {
+        _ = typed(edit game, "next 9")
+        for week in now + 1..=game.week() {
+          dates.retain((key, date) => week < date / 52 * 52 + crops.sowing_weeks(key.1).1)
+          if week < game.week() {
+            expect model_warnings(dates, week, weather.forecast(seed, week)).is_empty()
+          }
+        }
+      }
+    }
+
+    shown = typed(edit game, "look")
+      .lines()
+      .filter_map(line => if line.contains("time to sow") { some(Text(line)) } else { none })
+    expect shown == model_warnings(dates, game.week(), game.weather())
+  }
 }

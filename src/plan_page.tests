@@ -1,5 +1,5 @@
 import ./almanac
-import ./helpers { typed }
+import ./helpers { planned_game, typed }
 
 fn plan_after(seed: u32, lines: Str) -> Text {
   var game = Game(seed)
@@ -214,4 +214,34 @@ test "a suggestion has just the weeks that the almanac's columns allow" {
       for at in 1..weeks.size { expect weeks[at] % 52 == weeks[at - 1] % 52 + 1 }
     }
   }
+}
+
+// The row of a notebook's page that charts the table.
+fn notebook_row(game: Game, year: Int) -> Text { notebook.page(game, year).lines()[3] }
+
+test "doing the gardener's jobs in that weather gives the very rows that the plan showed" (
+  seed: u32,
+  weeks: u8,
+) {
+  var game = planned_game(seed, weeks), rows = List.filled_by(8, index => "Bed {index + 1}  ")
+  before = copy game
+  shown = typed(edit game, "plan")
+  expect game == before and shown.lines().all(line => line.size <= 80)
+  now = game.week()
+  skies: List<Weather> = [game.weather()] + List.filled_by(52, later => {
+    if 5 <= (now + 1 + later) % 52 + 1 <= 34 { Weather.mild } else { Weather.frost }
+  })
+
+  for offset, weekend in imagine(game, week => skies[week - now]).weekends {
+    ripe = game.beds.map(bed => bed.ripe())
+    for job in weekend.jobs { _ = game.work(job) }
+    for index, bed in game.beds {
+      rows[index].add(if ripe[index] > 0 { "*" } else if bed.planting is none { "." } else { "-" })
+    }
+
+    _ = game.pass_week(skies[offset], skies[offset + 1])
+  }
+
+  two_years = notebook_row(game, now / 52 + 1) + notebook_row(game, now / 52 + 2)
+  expect shown.lines()[2..11].join("\n") == rows.join("\n") + "\nTable  {two_years[now % 52..]}"
 }

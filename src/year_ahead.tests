@@ -1,4 +1,6 @@
-import ./helpers { typed }
+import ./commands
+import ./crops { Crop }
+import ./helpers { planned_game, typed }
 
 // The jobs that the gardener would do this weekend, in seed 1's garden after these lines.
 fn jobs_after(lines: Str) -> List<Job> {
@@ -51,4 +53,87 @@ test "the gardener's year has 52 weeks, and a gift made today earns an hour in t
   expect year.weekends.size == 52 and year.after.week() == 52
   expect year.weekends[1].jobs == [:harvest(1), :sow(3, :pea), :sow(4, :pea)]
   expect year.weekends[2].jobs == [:sow(5, :pea), :sow(6, :pea)]
+}
+
+// What a player reads in one of the garden page's rows about a ripe crop.
+data RipeRow { bed: Int, weeks_left: Int, keeps: Int }
+
+fn ripe_row(row: Str) -> RipeRow? {
+  [bed, name, _, "ripe,", left, ..] = row.words().list() else return none
+  RipeRow {
+    bed: try bed.to_int(),
+    weeks_left: try left.to_int(),
+    keeps: fresh_weeks(try Crop.from_name(name)),
+  }
+}
+
+// The lines that a player would try, in order, going by README.md's six rules and the page alone.
+fn lines_to_try(page: Str) -> List<Text> {
+  rows = page.lines()[2..10]
+  warnings = page.replace("\n  ", " ")
+    .lines()
+    .filter_map(line => line.strip_prefix("! ").map(rest => Text(rest)))
+  ripe = rows.filter_map(row => ripe_row(row)).sorted_by(row => (row.weeks_left, row.bed))
+  var lines = List<Text>()
+  if page.contains("Larder: empty.") { lines.append(ripe.map(row => "harvest {row.bed}")) }
+  for warning in warnings {
+    if warning.strip_prefix("It's time to ") is some(job) {
+      lines.push(job.replace(" in bed", "").trim_suffix("."))
+    }
+  }
+
+  for warning in warnings {
+    food = warning.strip_prefix("More than you can eat will spoil: ") else continue
+    for word in food.words() {
+      if word.to_int() is none { lines.push("preserve {word[..word.size - 1]}") }
+    }
+  }
+
+  for row in ripe {
+    is_named = warnings.any(
+      warning => not warning.starts_with("Weeds") and warning.contains("in bed {row.bed}")
+    )
+    if is_named or row.weeks_left <= row.keeps { lines.push("harvest {row.bed}") }
+  }
+
+  for index, row in rows {
+    cover =
+      row.words().filter_map(word => word.strip_suffix("%")?.to_int()).last() else panic("a cover")
+    if cover >= 30 { lines.push("weed {index + 1}") }
+  }
+
+  for index, row in rows {
+    if row.contains("low N") or row.contains("low K") { lines.push("compost {index + 1}") }
+  }
+
+  lines
+}
+
+// Types lines until one is accepted, and returns it.
+fn first_accepted(edit game: Game) -> Text? {
+  hours = game.hours_left
+  for line in lines_to_try(typed(edit game, "look")) {
+    _ = typed(edit game, line)
+    if game.hours_left < hours { return line }
+  }
+
+  none
+}
+
+test "given the real weather, the gardener's year is the one that a player gets by the six rules" (
+  seed: u32,
+  weeks: u8,
+) {
+  var game = planned_game(seed, weeks)
+  year = imagine(game, week => weather.forecast(seed, week))
+  for weekend in year.weekends {
+    for job in weekend.jobs {
+      expect commands.parse(first_accepted(edit game) else "look") == :work([job])
+    }
+
+    expect first_accepted(edit game) is none
+    _ = typed(edit game, "next")
+  }
+
+  expect game == year.after
 }
