@@ -41,6 +41,10 @@ test "the gardener picks a crop that has no more weeks left than it keeps" {
   expect jobs_after("harvest 1; next; next") == [:harvest(1), :harvest(1)]
 }
 
+test "the gardener doesn't sow what this week's frost would kill" {
+  expect jobs_after("clear 1 2; next 7; plan potato 5 8; plan leek 6 8") == [:sow(6, :leek)]
+}
+
 test "the gardener preserves what would spoil" {
   expect jobs_after("clear 1 2; sow radish 3 4; next 4; harvest 3 4; next") == [:preserve(:radish)]
 }
