@@ -289,6 +289,15 @@ pub fn Game.work(edit self, job: Job) -> Size {
     @unpicked == old @unpicked
   }
 
+  // A sowing rubs out this year's entry for its bed and crop. No job touches any other.
+  claim if succeeds and job is :sow(number, crop) {
+    @plan.entries == (old @plan.entries).filter(entry => {
+      entry.bed != number or entry.crop != crop or entry.week.floor_div(52) != @week() / 52
+    })
+  } else {
+    @plan == old @plan
+  }
+
   // No job adds to a pest.
   claim every index in 0..8 {
     every family: Family {
@@ -335,8 +344,30 @@ pub fn job_adds_no_loss(take game: Game, job: Job, number: BedNumber) -> Bool {
     <= (idle.pass_week(game.weather())?.portions else 0)
 }
 
+// All but the entries is the same: the hours, the beds, the food, the heap and every record.
+pub spec fn Game.differs_only_in_plan(self, other: Game) -> Bool {
+  identical(self, Game { ..other, plan: @plan })
+}
+
 // Makes an entry for the next time that the week comes, and returns it.
 pub fn Game.pencil_in(edit self, number: BedNumber, crop: Crop, week: WeekOfYear) -> Entry {
+  claim @differs_only_in_plan(old self)
+  claim succeeds == (crops.sowing_weeks(crop).0 <= week <= crops.sowing_weeks(crop).1)
+  claim if fails { @plan == old @plan }
+  claim if succeeds {
+    @week() <= result.week < @week() + 52
+      and result.week % 52 + 1 == week
+      and result.bed == number
+      and result.crop == crop
+  }
+
+  claim if succeeds {
+    is_permutation(
+      @plan.entries,
+      (old @plan.entries).filter(entry => entry.bed != number or entry.crop != crop) + [result],
+    )
+  }
+
   if not crop.can_be_sown(week) { fail Refusal.out_of_season(crop) }
   entry = Entry { week: calendar.next_time(week, @week()), bed: number, crop }
   @plan.add(entry)
@@ -345,6 +376,10 @@ pub fn Game.pencil_in(edit self, number: BedNumber, crop: Crop, week: WeekOfYear
 
 // Returns whether there was such an entry.
 pub fn Game.rub_out(edit self, number: BedNumber, crop: Crop) -> Bool {
+  claim @differs_only_in_plan(old self)
+  claim @plan.entries
+    == (old @plan.entries).filter(entry => entry.bed != number or entry.crop != crop)
+
   @plan.rub_out(number, crop)
 }
 
@@ -411,6 +446,9 @@ pub fn Game.pass_week(edit self, weather: Weather, next_weather: Weather) -> Wee
     }
   }
 
+  // An entry is dropped just when its season has ended.
+  claim @plan.entries == (old @plan.entries).filter(entry => @week() <= entry.season_end())
+
   // Hours can't be saved up.
   claim @hours_left == next_weather.hours + Int(@has_help())
 
@@ -453,7 +491,7 @@ pub fn Game.pass_week(edit self, weather: Weather, next_weather: Weather) -> Wee
 
 pub fn Game.end_week(edit self) -> WeekReport {
   // Just one week passes, with the weather that was forecast, and nothing else changes.
-  claim Game.pass_week.calls.size == 1
+  claim Game.pass_week.calls.size == 1 and @week() == (old self).week() + 1
   claim before Game.pass_week(state, weather, _) {
     identical(state, old self) and weather == (old self).weather()
   }

@@ -168,6 +168,7 @@ pub fn reply(edit game: Game, command: Command) -> Text {
     match command {
       :work(jobs) => jobs.has(job)
       :harvest_all => job is :harvest(_)
+      :look_ahead => true  // on a copy, since the game itself is unchanged
       else => false
     }
   }
@@ -180,13 +181,25 @@ pub fn reply(edit game: Game, command: Command) -> Text {
     identical(state, old game) or every bed in state.beds { bed.loss_in_week(state.weather()) == 0 }
   }
 
-  // Nothing else changes the game, before, between or after those jobs and weeks.
-  claim before Game.work(state, _) { is_reached_by_play(old game, state) }
-  claim before Game.end_week(state) { is_reached_by_play(old game, state) }
-  claim is_reached_by_play(old game, game)
+  // Nor through one on which an entry is due.
+  claim before Game.end_week(state) {
+    identical(state, old game)
+      or every entry in state.plan.entries { not entry.is_due(state.week(), state.weather()) }
+  }
 
-  // Looking at the garden changes nothing.
-  claim command is :work(_) | :harvest_all | :next(_) or identical(game, old game)
+  // Nothing else changes the game, before, between or after those jobs and weeks.
+  claim before Game.work(state, _) {
+    command is :look_ahead or is_reached_by_play(old game, state)
+  }
+
+  claim before Game.end_week(state) { is_reached_by_play(old game, state) }
+
+  // Planning changes only the entries, and looking, even at the year ahead, changes nothing.
+  claim match command {
+    :work(_) | :harvest_all | :next(_) => is_reached_by_play(old game, game)
+    :pencil_in(_, _, _) | :rub_out(_, _) => game.differs_only_in_plan(old game)
+    else => identical(game, old game)
+  }
 
   match command {
     :work(jobs) => work(edit game, jobs)

@@ -6,6 +6,7 @@ import ./crops { Crop, Family, habit }
 import ./game { BedNumber, Game }
 import ./kitchen
 import ./larder { appetite }
+import ./plan { Entry }
 import ./soil { Level, Soil, enough, seeding_cover }
 import ./weather { Weather, kills }
 import ./wording { date, hours, life_story, notable_loss, portions, tally, weeks, wrapped }
@@ -78,6 +79,8 @@ pub fn warning_comes_true(number: BedNumber, take bed: Bed, weather: Weather) ->
   }
 }
 
+fn sowing_warning(entry: Entry) -> Text { "It's time to sow {entry.crop.name} in bed {entry.bed}." }
+
 // What the player will lose or miss if this week passes with nothing more done.
 pub fn warnings(game: Game) -> List<Text> {
   // No bed's warning is left out.
@@ -85,6 +88,11 @@ pub fn warnings(game: Game) -> List<Text> {
     if crop_warning(index + 1, game.beds[index], game.weather()) is some(warning) {
       result.has(warning)
     }
+  }
+
+  // Nor is any due entry's.
+  claim every entry in game.plan.entries {
+    if entry.is_due(game.week(), game.weather()) { result.has(sowing_warning(entry)) }
   }
 
   var found = List<Text>()
@@ -109,11 +117,7 @@ pub fn warnings(game: Game) -> List<Text> {
     found.push("More than you can eat will spoil: {tally(spoiling)}.")
   }
 
-  for entry in game.plan.due(game.week(), game.weather()) {
-    found.push("It's time to sow {entry.crop.name} in bed {entry.bed}.")
-  }
-
-  found
+  found + game.plan.due(game.week(), game.weather()).map(entry => sowing_warning(entry))
 }
 
 fn stock(game: Game) -> Text {
