@@ -78,6 +78,9 @@ fn bed_stories(game: Game, year: Year, number: BedNumber) -> List<Text> {
 
 // It's told this week's weather, so that it has no need to ask the forecast.
 pub fn page(game: Game, weather_now: Weather) -> Text {
+  // The real weather of later weeks can have no effect on the page.
+  claim never uses weather.forecast
+
   now = game.week()
   year = imagine(game, week => supposed_weather(week, now, weather_now))
   pages = year.after.larder.past[now..]

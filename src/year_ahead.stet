@@ -72,10 +72,32 @@ fn next_job(game: Game, weather: Weather) -> Job? {
 // For each bed, whether it had ripe food before the jobs, and whether it had a crop after them.
 pub data Weekend { was_ripe: List<Bool>, jobs: List<Job>, is_planted: List<Bool> }
 
+// These two are only for the claims, which can't edit a game by themselves.
+fn after_job(take game: Game, job: Job) -> Game? {
+  _ = game.work(job) catch _ { return none }
+  game
+}
+
+fn after_week(take game: Game, weather: Weather, next_weather: Weather) -> Game {
+  _ = game.pass_week(weather, next_weather)
+  game
+}
+
+// The game after a player has done these jobs, or none if one of them is refused.
+spec fn after_jobs(start: Game, jobs: [Job]) -> Game? {
+  job = jobs.last() else return start
+  after_job(try after_jobs(start, jobs[..jobs.size - 1]), job)
+}
+
 fn work_weekend(edit game: Game, weather: Weather) -> Weekend {
+  claim after_jobs(old game, result.jobs) == game
+  claim game.larder.past == old game.larder.past
+
   was_ripe = game.beds.map(bed => bed.ripe() > 0)
   var jobs = List<Job>()
   while next_job(game, weather) is some(job) {
+    invariant after_jobs(old game, jobs) == game
+
     _ = game.work(job) catch _ { panic("the job isn't one that's refused") }
     jobs.push(job)
   }
@@ -86,9 +108,23 @@ fn work_weekend(edit game: Game, weather: Weather) -> Weekend {
 // `after` is the game as the last of the weeks left it.
 pub data Year { weekends: List<Weekend>, after: Game }
 
+// The game after a player has done each weekend's jobs, and let its week pass.
+spec fn after_weeks(start: Game, weekends: [Weekend], weather_in: fn(Week) -> Weather) -> Game? {
+  weekend = weekends.last() else return start
+  before = try after_weeks(start, weekends[..weekends.size - 1], weather_in)
+  game = try after_jobs(before, weekend.jobs)
+  after_week(game, weather_in(game.week()), weather_in(game.week() + 1))
+}
+
 pub fn imagine(take game: Game, weather_in: fn(Week) -> Weather) -> Year {
+  // A player who did the same jobs in that weather would have none refused, and end up just here.
+  claim after_weeks(old game, result.weekends, weather_in) == result.after
+  claim result.weekends.size == 52 and result.after.week() == (old game).week() + 52
+
   var weekends = List<Weekend>()
   for _ in 0..weeks_per_year {
+    invariant after_weeks(old game, weekends, weather_in) == game
+
     weather = weather_in(game.week())
     weekends.push(work_weekend(edit game, weather))
     _ = game.pass_week(weather, weather_in(game.week() + 1))
