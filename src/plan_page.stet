@@ -44,8 +44,8 @@ fn suggestion(crop: Crop, wanted: Week, now: Week) -> Text? {
 
 // What to sow for the first bare week that a sowing could still reach. The pages begin with `now`.
 fn advice(pages: [Page], now: Week) -> Text? {
-  for offset, week in pages {
-    if not week.is_bare() { continue }
+  for offset, meals in pages {
+    if not meals.is_bare() { continue }
     suggestions = Crop.all.filter_map(crop => suggestion(crop, now + offset, now))
     if not suggestions.is_empty() {
       return wrapped("To fill week {week_of_year(now + offset)}, try: {suggestions.join(", ")}.")
