@@ -36,6 +36,41 @@ When a year ends, the notebook shows how it went:
 Some advice: plan for spring a year ahead, leave three years before a family returns to a bed, and
 weed before the weeds set seed.
 
+## Planning
+
+    plan leek 2 8              pencil in leeks for bed 2, the next time that week 8 comes
+    unplan leek 2              rub that out
+    plan                       see how the next 52 weeks would go
+
+Planning is free, and sows nothing. Once an entry is due, the garden page says so and `next 4`
+stops, until you sow it, rub it out or its season ends. The plan charts each bed and the table,
+lists the gaps, and says what you could sow for the first bare week that's still in reach:
+
+           Mar Apr May  Jun Jul Aug  Sep Oct Nov  Dec Jan Feb
+    Bed 1  ***.................................................
+    Bed 2  ----******..........................................
+    ...
+    Table  #+##+#+#+#+.........................................
+
+    Gaps: weeks 12-52 (May to February).
+    To fill week 12, try: radish in weeks 6-8, spinach in weeks 2-6.
+
+It's played on a copy of your garden, under all the game's rules. This week has its own weather, and
+the hours that you have left. After it, weeks 5-34 are mild and the rest are frost, so expect the
+real year to differ. Each weekend, an imagined gardener keeps doing the first of these jobs that
+wouldn't be refused:
+
+1. Harvest, if the larder is empty.
+2. Sow a due entry. They go by date, then bed, then the almanac.
+3. Preserve a crop that the warning about spoiling names, in its order.
+4. Harvest a bed that has a warning about its crop, or a due entry, or no more weeks left than its
+   crop keeps fresh.
+5. Weed a bed with 30% cover or more.
+6. Compost a bed that shows low N or low K.
+
+A harvest chooses the bed with the fewest weeks left. Otherwise the lowest bed goes first. The
+gardener never clears a bed or gives food away.
+
 ## What's proved
 
 Food:
@@ -59,8 +94,9 @@ Jobs:
   its weather's hours, and one more after 15 portions were given away. None carry over.
 - An hour picks or preserves 20 portions, or all that there are.
 - A job does its own work, and leaves the rest of the beds, the larder and the heap alone.
-- A command does no job that it doesn't name, and changes the game only by its jobs or its weeks.
-  Only `next` lets time pass, by no more weeks than were asked for, and looking changes nothing.
+- A command does no job in your garden that it doesn't name, and apart from planning, changes the
+  game only by its jobs or its weeks. Only `next` lets time pass, by no more weeks than were asked
+  for, and looking changes nothing.
 
 Beds:
 - A pest multiplies only in a bed where a plant of its host family stands, by 8% in a week of
@@ -81,6 +117,18 @@ Warnings:
   that lives on and loses nothing has no warning.
 - After its first week, `next N` lets no week pass in which a bed would lose ripe food.
 
+Planning:
+- Making or rubbing out an entry changes nothing but the entries, and `plan` alone changes nothing.
+- An entry is refused just when its week is out of season. Otherwise it's for the next time that
+  week comes, and takes the place of the bed's entry for that crop.
+- A sowing rubs out just that year's entry for its crop and bed, and no other job touches one. A
+  week drops just the entries whose season has ended.
+- Each due entry is in the weekend's list of warnings. After its first week, `next N` lets no week
+  pass in which one is due.
+- The imagined year can be played. Doing its jobs in its weather, none is refused, and the game ends
+  up just the same, meals and all. Drawing that year on the page is only tested.
+- The plan's page is given this week's weather, and never asks the forecast.
+
 ## Where the proofs stop
 
 - They begin at a command that has been read, and end before anything is printed or saved. The only
@@ -98,11 +146,15 @@ Warnings:
   and the other reasons for which `next` stops early.
 - Reading commands, and all that's printed: headings, news, the order of the warnings, those about
   the table, weeds and the larder, dinners' names, and the rest of the notebook.
+- The order of the entries, which jobs the imagined gardener chooses, the weather that the plan
+  supposes, and all of its page. In drawn games, the gardener is compared with a player who reads
+  the garden page, and the plan is the same for seeds whose later weather differs.
 - The balance. Scripted gardeners show that rotating, weeding, composting and planning for winter
   each pay, and that a year with no bare week is possible.
 - Saving, including a kill, a power cut, a failing disk and two players who share one file.
 
 ## What's checked at run time
 
-A saved game's checksum, and the larder's and plants' accounts in it, are checked each time that
-it's loaded. Arithmetic, indexes and preconditions that aren't proved safe are checked as they run.
+A saved game's checksum, the larder's and plants' accounts in it, and that its entries are in
+season and not repeated, are checked each time that it's loaded. Arithmetic, indexes and
+preconditions that aren't proved safe are checked as they run.
