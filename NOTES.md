@@ -1,7 +1,10 @@
 # Notes
 
 ## Open questions
-None.
+- What should `plan like` do with the year that I'm still in? It takes any year that `notebook` can
+  show, but the rest of this year's weather is the real future, which rule 11 keeps secret. For now,
+  the weeks that I've had, this one included, take their real weather. The others take the usual
+  weather, and an extra line on the page says so. Refusing that year would keep the rule too.
 
 ## Rules that must always hold
 1. A pest in my soil multiplies only while a plant of its host family grows in that bed.
@@ -18,6 +21,9 @@ None.
 10. The plan shows a year that I could really play. Given that weather and those jobs, my table
     would be exactly as it shows.
 11. The plan gives away nothing about the real weather after this week.
+12. Trying a year's weather costs nothing and changes nothing. Afterward, `plan` alone supposes
+    usual weather, just as before.
+13. `plan like` works in a game that I saved before it existed, for the years that I played then too.
 
 ## Other rules
 - A year has 52 weeks and begins in March. Each week is a weekend's jobs, then the meals, then the
@@ -80,6 +86,9 @@ None.
 - "To fill" is for the first bare week that a sowing could still reach, and goes by the almanac's
   "Sow in", "Ripens" and "Bears" alone. It ignores beds, hours and frost, and its weeks may be next
   year's. With no such week, there's no line.
+- `plan like YEAR` is the plan's page with other weather. This week keeps its own weather and hours.
+  Each later one takes those of the week with its number in YEAR, going round from week 52 to week 1
+  of that same year. YEAR is read as `notebook` reads it, and gets the same reply if it hasn't begun.
 - A game is saved only if the player names a file, and the program can reach no other.
 - A file that isn't a sound saved game is never overwritten, and nor is one that another run has
   changed. The program exits with 1 then, and with 2 if `--seed` differs from the saved game's.
