@@ -2,7 +2,7 @@
 import bytes { Bytes }
 import random
 import ./bed { Bed, Waste }
-import ./calendar { Week, WeekOfYear }
+import ./calendar { Week, WeekOfYear, weeks_per_year }
 import ./compost { CompostHeap }
 import ./crops { Crop, Family, preserve_for }
 import ./larder { Larder, Page, count_of }
@@ -85,6 +85,18 @@ pub fn Game.week(self) -> Size { @larder.week() }
 
 // The weather of the week that this weekend begins.
 pub fn Game.weather(self) -> Weather { forecast(@seed, @week()) }
+
+// A year's weather from its week 1 on, as far as the player has had it.
+pub data WeatherRecord { year: Count, weeks: List<Weather> }
+
+// It comes from the seed, so a saved game needs no record of it.
+pub fn Game.weather_record(self, year: Count) -> WeatherRecord {
+  require year <= calendar.year_of(@week())
+
+  first = (year - 1) * weeks_per_year
+  weeks_had = min(@week() - first + 1, weeks_per_year)
+  WeatherRecord { year, weeks: List.filled_by(weeks_had, index => forecast(@seed, first + index)) }
+}
 
 pub fn Game.bed(self, number: BedNumber) -> read Bed { @beds[number - 1] }
 

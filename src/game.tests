@@ -196,3 +196,12 @@ test "the plan is the same whatever weather the later weeks will really have" (
   while other.weather() != game.weather() { other.seed +%= 1 }
   expect typed(edit other, "plan") == typed(edit game, "plan")
 }
+
+test "each year's record has just the weather that the player has had in it" (seed: u32) {
+  var game = Game(seed), seen = List<Weather>()
+  for _ in 0..=2 * 52 {
+    seen.push(game.weather())
+    for index, weeks in seen.chunks(52) { expect game.weather_record(index + 1).weeks == weeks }
+    _ = game.end_week()
+  }
+}
