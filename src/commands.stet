@@ -9,7 +9,7 @@ pub type Command =
   | next(weeks: Count)
   | pencil_in(Crop, BedNumber, WeekOfYear)
   | rub_out(Crop, BedNumber)
-  | look_ahead
+  | look_ahead(like_year: Count?)
   | look
   | inspect(BedNumber)
   | soil
@@ -19,7 +19,7 @@ pub type Command =
   | help
   | quit
 
-pub type Mistake = unknown_verb | unknown_crop | no_such_bed | usage(Verb)
+pub type Mistake = unknown_verb | unknown_crop | no_such_bed | usage(Verb) | plan_like_usage
 
 pub table Verb | operands: Str     | purpose: Str {
   sow          | "CROP BED..."     | "sow an empty bed (1 hour, or 2 if it's overgrown)"
@@ -42,6 +42,8 @@ pub table Verb | operands: Str     | purpose: Str {
 }
 
 pub fn Verb.usage(self) -> Text { "{@name} {@operands}".trim() }
+
+pub const plan_like_form = "plan like YEAR"
 
 fn parse_crop(word: Str) -> Crop {
   Crop.all.first_where(crop => word.strip_prefix(crop.name) is some("" | "s" | "es"))
@@ -74,6 +76,12 @@ fn parse_sowing(words: [Str]) -> Command {
   for_each_bed(words.filter(word => word != name), bed => :sow(bed, crop))
 }
 
+fn parse_plan_like(words: [Str]) -> Command {
+  [word] = words else fail Mistake.plan_like_usage
+  year = parse_count(:plan, word) catch _ { fail Mistake.plan_like_usage }
+  :look_ahead(year)
+}
+
 // An empty line looks at the garden.
 pub fn parse(line: Str) -> Command {
   lowered = line.lower_ascii()
@@ -93,7 +101,8 @@ pub fn parse(line: Str) -> Command {
     (:give, [crop, count]) => :work([:give(parse_crop(crop), parse_count(verb, count))])
     (:next, []) => :next(1)
     (:next, [weeks]) => :next(parse_count(verb, weeks))
-    (:plan, []) => :look_ahead
+    (:plan, []) => :look_ahead(none)
+    (:plan, ["like", ..]) => parse_plan_like(operands[1..])
     (:plan, [crop, bed, week]) => :pencil_in(parse_crop(crop), parse_bed(bed), parse_week(week))
     (:unplan, [crop, bed]) => :rub_out(parse_crop(crop), parse_bed(bed))
     (:look, []) => :look
@@ -116,5 +125,6 @@ pub fn Mistake.message(self) -> Text {
     :unknown_crop => "That isn't a crop. For the list, type: almanac"
     :no_such_bed => "The beds are numbered 1 to 8."
     :usage(verb) => "Type it like this: {verb.usage()}"
+    :plan_like_usage => "Type it like this: {plan_like_form}"
   }
 }

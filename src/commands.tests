@@ -11,7 +11,8 @@ expect parse("give leeks 500") == :work([:give(:leek, 500)])
 expect parse("n") == :next(1) and parse("next 6") == :next(6)
 expect parse("") == :look and parse("look 5") == :inspect(5)
 expect parse("notebook 2") == :notebook(2)
-expect parse("plan") == :look_ahead and parse("Plan LEEKS 3 52") == :pencil_in(:leek, 3, 52)
+expect parse("plan") == :look_ahead(none) and parse("Plan LEEKS 3 52") == :pencil_in(:leek, 3, 52)
+expect parse(each("plan like 2", "PLAN LIKE 2")) == :look_ahead(2)
 expect parse("unplan leek 3") == :rub_out(:leek, 3)
 
 expect parse("dance") fails :unknown_verb
@@ -27,6 +28,14 @@ expect parse(
   each("plan leek 3", "plan leek 3 0", "plan leek 3 53", "plan leek 3 may")
 ) fails :usage(:plan)
 
+expect parse(each("plan 1", "plan likes 1", "plan 1 like")) fails :usage(:plan)
+
+expect parse(
+  "plan like {each("", "0", "-1", "1.5", "leek", "1 2", "1 2 3")}"
+) fails :plan_like_usage
+
+expect Mistake.usage(:plan).message() == "Type it like this: plan [CROP BED WEEK]"
+expect Mistake.plan_like_usage.message() == "Type it like this: plan like YEAR"
 expect parse(each("unplan", "unplan leek", "unplan leek 3 8")) fails :usage(:unplan)
 
 test "each crop is known by its own name" {

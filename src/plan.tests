@@ -53,6 +53,13 @@ test "the help lists both commands" {
   expect typed(edit game, "help").contains(each("\nplan [CROP BED WEEK]  ", "\nunplan CROP BED  "))
 }
 
+test "the help gives `plan like` a line of its own" {
+  var game = Game(1)
+  lines = typed(edit game, "help").lines().map(line => Text(line))
+  expect lines.count(line => line.starts_with("plan like YEAR  ")) == 1
+  expect lines.all(line => line.size <= 80)
+}
+
 fn warnings_on(page: Str) -> List<Str> { page.lines().filter(line => line.starts_with("! ")) }
 
 test "each due entry has a warning, after all the others, even if its bed is in use" {

@@ -1,7 +1,7 @@
 // The page that shows how the year ahead would go.
-import ./calendar { Week, week_of_year }
+import ./calendar { Week, week_of_year, weeks_per_year }
 import ./crops { Crop, habit }
-import ./game { BedNumber, Game }
+import ./game { BedNumber, Game, WeatherRecord }
 import ./larder { Page }
 import ./notebook
 import ./plan { Entry }
@@ -76,20 +76,31 @@ fn bed_stories(game: Game, year: Year, number: BedNumber) -> List<Text> {
   stories
 }
 
-// It's told this week's weather, so that it has no need to ask the forecast.
-pub fn page(game: Game, weather_now: Weather) -> Text {
+fn supposition(like: WeatherRecord?) -> Text {
+  source = like.map(record => "year {record.year}'s") else "usual"
+  var text = "This supposes {source} weather, and that you keep up with the work."
+  if like is some(record) and record.weeks.size < weeks_per_year {
+    rest = calendar.describe_weeks(record.weeks.size + 1, weeks_per_year)
+    text.add("\nThat year isn't over, so usual weather stands in for {rest}.")
+  }
+
+  text
+}
+
+// It's told this week's weather, and any year's to try, so that it has no need to ask the forecast.
+pub fn page(game: Game, weather_now: Weather, like: WeatherRecord?) -> Text {
   // The real weather of later weeks can have no effect on the page.
   claim never uses weather.forecast
 
   now = game.week()
-  year = imagine(game, week => supposed_weather(week, now, weather_now))
+  year = imagine(game, week => supposed_weather(week, now, weather_now, like))
   pages = year.after.larder.past[now..]
   var lines: List<Text> = ["== Plan from {short_date(now)} ==", "       {notebook.month_row(now)}"]
   for number in 1..=8 { lines.push("Bed {number}  {bed_row(year.weekends, number)}") }
   lines.append([
     "Table  {notebook.table_row(pages)}",
     "(Beds: * ripe, - growing. Table: # full, + something, . bare)",
-    "This supposes usual weather, and that you keep up with the work.",
+    supposition(like),
     "",
     notebook.gap_listing(pages, now),
   ])

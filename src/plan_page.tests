@@ -245,3 +245,69 @@ test "doing the gardener's jobs in that weather gives the very rows that the pla
   two_years = notebook_row(game, now / 52 + 1) + notebook_row(game, now / 52 + 2)
   expect shown.lines()[2..11].join("\n") == rows.join("\n") + "\nTable  {two_years[now % 52..]}"
 }
+
+// Seed 8 has a late frost in year 1, and a deep freeze in year 2. This leaves its beds fallow until
+// the year begins, and then pencils in four crops.
+fn penciled_in_year(year: Int) -> Game {
+  var game = Game(8)
+  _ = typed(edit game, "clear 1 2")
+  for _ in 0..(year - 1) * 52 { _ = game.end_week() }
+  _ = typed(edit game, "plan tomato 1 10; plan broccoli 2 14; plan potato 3 12; plan leek 4 12")
+  game
+}
+
+test "last year's late frost kills the tomatoes that usual weather spares" {
+  var game = penciled_in_year(2)
+  usual = typed(edit game, "plan")
+  expect usual.contains("tomato (sown year 2, week 10): 108 picked\n")
+  expect typed(edit game, "plan like 1") == """
+    == Plan from year 2, week 1 ==
+           Mar Apr May  Jun Jul Aug  Sep Oct Nov  Dec Jan Feb
+    Bed 1  .........--.........................................
+    Bed 2  .............--------------------------------------*
+    Bed 3  ...........-----------------**......................
+    Bed 4  ...........------------------------*****............
+    Bed 5  ....................................................
+    Bed 6  ....................................................
+    Bed 7  ....................................................
+    Bed 8  ....................................................
+    Table  ............................########+#+#+..........+
+    (Beds: * ripe, - growing. Table: # full, + something, . bare)
+    This supposes year 1's weather, and that you keep up with the work.
+
+    Gaps: weeks 1-28 (March to September), weeks 42-51 (December to February).
+    To fill week 5, try: radish in week 1.
+
+    Bed 1  tomato (sown year 2, week 10): 0 picked; killed by frost
+    Bed 2  broccoli (sown year 2, week 14): 9 picked; still growing
+    Bed 3  potato (sown year 2, week 12): 98 picked
+    Bed 4  leek (sown year 2, week 12): 55 picked
+    Bed 5  fallow
+    Bed 6  fallow
+    Bed 7  fallow
+    Bed 8  fallow
+    """
+  expect typed(edit game, "plan") == usual and game == penciled_in_year(2)
+}
+
+test "a year that hasn't begun gets the notebook's reply" {
+  var game = Game(8)
+  for _ in 0..each(0, 51) { _ = game.end_week() }
+  year = each(2, 4, Int.max_value())
+  expect typed(edit game, "{each("plan like", "notebook")} {year}") == "Year {year} hasn't begun."
+}
+
+test "a year that isn't over has usual weather for the weeks to come, and the page says so" {
+  var game = penciled_in_year(2)
+  supposes = "This supposes year 2's weather, and that you keep up with the work."
+  stands_in = "That year isn't over, so usual weather stands in for"
+
+  // So there's no sign of the deep freeze that's coming.
+  var expected = typed(edit game, "plan").lines().map(line => Text(line))
+  expected[12] = "{supposes}\n{stands_in} weeks 2-52."
+  expect typed(edit game, "plan like 2") == expected.join("\n")
+
+  for _ in 0..50 { _ = game.end_week() }
+  expect typed(edit game, "plan like 2").contains("\n{supposes}\n{stands_in} week 52.\n\n")
+  expect typed(edit game, "next; plan like 2").contains("\n{supposes}\n\n")
+}

@@ -28,7 +28,11 @@ pub const welcome = """
   """
 
 fn help() -> Text {
-  rows: List<List<Text>> = Verb.all.map(verb => [verb.usage(), verb.purpose])
+  var rows: List<List<Text>> = Verb.all.map(verb => [verb.usage(), verb.purpose])
+  rows.insert(Int(Verb.plan) + 1, [
+    commands.plan_like_form,
+    "see the year ahead in the weather that you had in YEAR",
+  ])
   unicode.format_table(rows, []) + """
 
     Name a bed or a crop twice to do the job twice. You can type n for next.
@@ -168,7 +172,7 @@ pub fn reply(edit game: Game, command: Command) -> Text {
     match command {
       :work(jobs) => jobs.has(job)
       :harvest_all => job is :harvest(_)
-      :look_ahead => true  // on a copy, since the game itself is unchanged
+      :look_ahead(_) => true  // on a copy, since the game itself is unchanged
       else => false
     }
   }
@@ -189,7 +193,7 @@ pub fn reply(edit game: Game, command: Command) -> Text {
 
   // Nothing else changes the game, before, between or after those jobs and weeks.
   claim before Game.work(state, _) {
-    command is :look_ahead or is_reached_by_play(old game, state)
+    command is :look_ahead(_) or is_reached_by_play(old game, state)
   }
 
   claim before Game.end_week(state) { is_reached_by_play(old game, state) }
@@ -218,21 +222,17 @@ pub fn reply(edit game: Game, command: Command) -> Text {
     } else {
       "No {crop.name} is penciled in for bed {number}."
     }
-    :look_ahead => plan_page.page(game, game.weather())
+    :look_ahead(some(year)) | :notebook(some(year)) if not notebook.has_begun(game, year) =>
+      "Year {year} hasn't begun."
+    :look_ahead(like_year) =>
+      plan_page.page(game, game.weather(), like_year.map(year => game.weather_record(year)))
     :look => views.garden(game)
     :inspect(number) => views.bed_page(number, game.bed(number))
     :soil => views.soil_survey(game)
     :larder => views.larder_page(game)
     :almanac(none) => almanac.overview()
     :almanac(some(crop)) => almanac.entry(crop)
-    :notebook(wanted) => {
-      year = wanted else calendar.year_of(game.week())
-      if notebook.has_begun(game, year) {
-        notebook.page(game, year)
-      } else {
-        "Year {year} hasn't begun."
-      }
-    }
+    :notebook(wanted) => notebook.page(game, wanted else calendar.year_of(game.week()))
     :help => help()
     :quit => "You shut the garden gate."
   }

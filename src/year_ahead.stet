@@ -1,7 +1,7 @@
 // Plays the next 52 weeks on a copy of the game, as an imagined gardener would.
 import ./calendar { Week, WeekOfYear, weeks_per_year }
 import ./crops { fresh_weeks }
-import ./game { BedNumber, Game, Job }
+import ./game { BedNumber, Game, Job, WeatherRecord }
 import ./plan { Entry }
 import ./views
 import ./weather { Weather }
@@ -15,9 +15,17 @@ table usual_weather(week: WeekOfYear) -> Weather {
   _      => :frost
 }
 
-// The weather that the plan supposes for a week, when it's made in the week `now`.
-pub fn supposed_weather(week: Week, now: Week, weather_now: Weather) -> Weather {
-  if week == now { weather_now } else { usual_weather(calendar.week_of_year(week)) }
+// The weather that the plan supposes for a week, when it's made in the week `now`. The record of a
+// year that isn't over stops at this week, and the usual weather stands in for the rest.
+pub fn supposed_weather(
+  week: Week,
+  now: Week,
+  weather_now: Weather,
+  like: WeatherRecord? = none,
+) -> Weather {
+  if week == now { return weather_now }
+  number = calendar.week_of_year(week)
+  like?.weeks.get(number - 1) else usual_weather(number)
 }
 
 // The beds that have a crop, beginning with the one that has the fewest weeks left.
