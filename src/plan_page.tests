@@ -311,3 +311,129 @@ test "a year that isn't over has usual weather for the weeks to come, and the pa
   expect typed(edit game, "plan like 2").contains("\n{supposes}\n{stands_in} week 52.\n\n")
   expect typed(edit game, "next; plan like 2").contains("\n{supposes}\n\n")
 }
+
+test "partway through a year, the weather goes round to week 1, and this week keeps its own" {
+  var game = penciled_in_year(2)
+  expect typed(edit game, "next 9; next 3; next 2; next 1; sow tomato 1; plan like 1") == """
+    == Plan from year 2, week 10 ==
+               Jun Jul Aug  Sep Oct Nov  Dec Jan Feb  Mar Apr May
+    Bed 1  --..................................................
+    Bed 2  ....--------------------------------------******....
+    Bed 3  ..-----------------**...............................
+    Bed 4  ..------------------------*****.....................
+    Bed 5  ....................................................
+    Bed 6  ....................................................
+    Bed 7  ....................................................
+    Bed 8  ....................................................
+    Table  ...................######+#+#+#+..........++++++....
+    (Beds: * ripe, - growing. Table: # full, + something, . bare)
+    This supposes year 1's weather, and that you keep up with the work.
+
+    Gaps: weeks 10-28 (May to September), weeks 42-51 (December to February),
+      weeks 6-9 (April to May).
+    To fill week 14, try: radish in week 10.
+
+    Bed 1  tomato (sown year 2, week 10): 0 picked; killed by frost
+    Bed 2  broccoli (sown year 2, week 14): 54 picked
+    Bed 3  potato (sown year 2, week 12): 97 picked
+    Bed 4  leek (sown year 2, week 12): 55 picked
+    Bed 5  fallow
+    Bed 6  fallow
+    Bed 7  fallow
+    Bed 8  fallow
+    """
+
+  // Year 1's frost came in week 11, which is mild this year.
+  expect typed(edit game, "next; plan like 1") == """
+    == Plan from year 2, week 11 ==
+              Jun Jul Aug  Sep Oct Nov  Dec Jan Feb  Mar Apr May
+    Bed 1  ----------*********.................................
+    Bed 2  ...--------------------------------------******.....
+    Bed 3  .-----------------**................................
+    Bed 4  .------------------------******.....................
+    Bed 5  ....................................................
+    Bed 6  ....................................................
+    Bed 7  ....................................................
+    Bed 8  ....................................................
+    Table  ..........++++++++#######+#+#+#+.........++++++.....
+    (Beds: * ripe, - growing. Table: # full, + something, . bare)
+    This supposes year 1's weather, and that you keep up with the work.
+
+    Gaps: weeks 11-20 (May to July), weeks 43-51 (December to February), weeks
+      6-10 (April to May).
+    To fill week 15, try: radish in week 11.
+
+    Bed 1  tomato (sown year 2, week 10): 99 picked
+    Bed 2  broccoli (sown year 2, week 14): 54 picked
+    Bed 3  potato (sown year 2, week 12): 97 picked
+    Bed 4  leek (sown year 2, week 12): 55 picked
+    Bed 5  fallow
+    Bed 6  fallow
+    Bed 7  fallow
+    Bed 8  fallow
+    """
+}
+
+test "one year's weather kills the tomatoes, and another's the broccoli" {
+  var game = penciled_in_year(2)
+  _ = typed(edit game, "next 9; next 3; next 2; next 1; sow tomato 1; next; clear 1")
+  _ = typed(
+    edit game,
+    "unplan broccoli 2; unplan potato 3; unplan leek 4; next 42; next 33; next 32",
+  )
+  _ = typed(edit game, "plan tomato 1 10; plan broccoli 2 14; plan potato 3 12; plan leek 4 12")
+  expect typed(edit game, "plan like 1") == """
+    == Plan from year 3, week 1 ==
+           Mar Apr May  Jun Jul Aug  Sep Oct Nov  Dec Jan Feb
+    Bed 1  .........--.........................................
+    Bed 2  .............--------------------------------------*
+    Bed 3  ...........-----------------**......................
+    Bed 4  ...........------------------------*****............
+    Bed 5  ....................................................
+    Bed 6  ....................................................
+    Bed 7  ....................................................
+    Bed 8  ....................................................
+    Table  ............................########+#+#...........+
+    (Beds: * ripe, - growing. Table: # full, + something, . bare)
+    This supposes year 1's weather, and that you keep up with the work.
+
+    Gaps: weeks 1-28 (March to September), weeks 41-51 (December to February).
+    To fill week 5, try: radish in week 1.
+
+    Bed 1  tomato (sown year 3, week 10): 0 picked; killed by frost
+    Bed 2  broccoli (sown year 3, week 14): 9 picked; still growing
+    Bed 3  potato (sown year 3, week 12): 98 picked
+    Bed 4  leek (sown year 3, week 12): 54 picked
+    Bed 5  fallow
+    Bed 6  fallow
+    Bed 7  fallow
+    Bed 8  fallow
+    """
+  expect typed(edit game, "PLAN LIKE 2") == """
+    == Plan from year 3, week 1 ==
+           Mar Apr May  Jun Jul Aug  Sep Oct Nov  Dec Jan Feb
+    Bed 1  .........-----------*********.......................
+    Bed 2  .............----------------------------...........
+    Bed 3  ...........-----------------***.....................
+    Bed 4  ...........------------------------*******..........
+    Bed 5  ....................................................
+    Bed 6  ....................................................
+    Bed 7  ....................................................
+    Bed 8  ....................................................
+    Table  ....................++++++++########+#+#+#+.........
+    (Beds: * ripe, - growing. Table: # full, + something, . bare)
+    This supposes year 2's weather, and that you keep up with the work.
+
+    Gaps: weeks 1-20 (March to July), weeks 44-52 (January to February).
+    To fill week 5, try: radish in week 1.
+
+    Bed 1  tomato (sown year 3, week 10): 108 picked
+    Bed 2  broccoli (sown year 3, week 14): 0 picked; killed by frost
+    Bed 3  potato (sown year 3, week 12): 103 picked
+    Bed 4  leek (sown year 3, week 12): 56 picked
+    Bed 5  fallow
+    Bed 6  fallow
+    Bed 7  fallow
+    Bed 8  fallow
+    """
+}
