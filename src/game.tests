@@ -205,3 +205,14 @@ test "each year's record has just the weather that the player has had in it" (se
     _ = game.end_week()
   }
 }
+
+test "so is a plan like this very year, in two games whose weather has been the same so far" {
+  var game = planned_game(u32(each(0..8)), each(0, 3, 7)), other = copy game
+  so_far = List.filled_by(game.week() + 1, week => week)
+  other.seed += 1
+  while so_far.any(week => forecast(other.seed, week) != forecast(game.seed, week)) {
+    other.seed += 1
+  }
+
+  expect typed(edit other, "plan like 1") == typed(edit game, "plan like 1")
+}
