@@ -1,3 +1,4 @@
+import ./helpers { typed }
 import ./views
 
 // Seed 1 in its sixth week, with two flushes of broccoli ripe in bed 2.
@@ -41,4 +42,16 @@ test "in that older game, the warnings give just what will rot" {
     "9: bed 2 lost 10",
     "9: bed 3 lost 8",
   ]
+}
+
+// Seed 8 as its third year begins, with tomatoes and broccoli penciled in.
+const two_years: [u8] = embed "../test/two_years.garden"
+
+test "a game that was saved before `plan like` existed can try the years that it has played" {
+  var game = decode(two_years) else panic("it's a sound file")
+  expect typed(edit game, "plan like 1")
+    .contains("tomato (sown year 3, week 10): 0 picked; killed by frost")
+  expect typed(edit game, "plan like 2")
+    .contains("broccoli (sown year 3, week 14): 0 picked; killed by frost")
+  expect decode(two_years) == game
 }

@@ -25,3 +25,10 @@ test "$(grep -c -e '(sown year' -e '(penciled in for' first)" = 136
 grep -v '^plan' moves | "$PROGRAM" --seed 1 > unplanned
 grep -e '^Week ' -e '^The table was' out > reports
 grep -e '^Week ' -e '^The table was' unplanned | cmp - reports
+
+# Each of those plans is tried again in the weather of a year that has begun, taking them in turn.
+awk '$0 == "plan" { $0 = "plan like " (week % (int(week / 52) + 1) + 1); week++ } 1' moves > trials
+"$PROGRAM" --seed 1 < trials > tried
+test "$(grep -c '^This supposes year' tried)" = $((20 * 52))
+test "$(awk 'length > 80' tried | wc -l)" -eq 0
+grep -e '^Week ' -e '^The table was' tried | cmp - reports
