@@ -92,6 +92,13 @@ pub data WeatherRecord { year: Count, weeks: List<Weather> }
 // It comes from the seed, so a saved game needs no record of it.
 pub fn Game.weather_record(self, year: Count) -> WeatherRecord {
   require year <= calendar.year_of(@week())
+  claim result.year == year and (year - 1) * 52 + result.weeks.size == min(year * 52, @week() + 1)
+  claim every index in 0..result.weeks.size {
+    result.weeks[index] == forecast(@seed, (year - 1) * 52 + index)
+  }
+
+  // Even for a year that isn't over, it never looks past this week.
+  claim before forecast(_, week) { week <= @week() }
 
   first = (year - 1) * weeks_per_year
   weeks_had = min(@week() - first + 1, weeks_per_year)

@@ -153,6 +153,9 @@ fn describe_week(report: WeekReport) -> Text {
 fn pass_weeks(edit game: Game, count: Count) -> Text {
   var lines = List<Text>()
   for _ in 0..count {
+    invariant identical(game, old game)
+      or every index in 0..8 { game.beds[index].loss_in_week(game.weather()) == 0 }
+
     report = game.end_week()
     lines.push(describe_week(report))
     if calendar.week_of_year(game.week()) == 1 {
@@ -203,6 +206,11 @@ pub fn reply(edit game: Game, command: Command) -> Text {
     :work(_) | :harvest_all | :next(_) => is_reached_by_play(old game, game)
     :pencil_in(_, _, _) | :rub_out(_, _) => game.differs_only_in_plan(old game)
     else => identical(game, old game)
+  }
+
+  // No plan, in any year's weather, asks the forecast about a week after this one.
+  claim before weather.forecast(_, week) {
+    command is not :look_ahead(_) or week <= (old game).week()
   }
 
   match command {

@@ -23,6 +23,13 @@ pub fn supposed_weather(
   weather_now: Weather,
   like: WeatherRecord? = none,
 ) -> Weather {
+  // This week keeps its own weather, and any other takes that of the recorded week with its number.
+  claim if week == now {
+    result == weather_now
+  } else if like is some(record) and week.floor_mod(52) < record.weeks.size {
+    result == record.weeks[week.floor_mod(52)]
+  }
+
   if week == now { return weather_now }
   number = calendar.week_of_year(week)
   like?.weeks.get(number - 1) else usual_weather(number)
