@@ -41,6 +41,7 @@ weed before the weeds set seed.
     plan leek 2 8              pencil in leeks for bed 2, the next time that week 8 comes
     unplan leek 2              rub that out
     plan                       see how the next 52 weeks would go
+    plan like 2                see how they'd go in year 2's weather
 
 Planning is free, and sows nothing. Once an entry is due, the garden page says so and `next 4`
 stops, until you sow it, rub it out or its season ends. The plan charts each bed and the table,
@@ -70,6 +71,14 @@ wouldn't be refused:
 
 A harvest chooses the bed with the fewest weeks left. Otherwise the lowest bed goes first. The
 gardener never clears a bed or gives food away.
+
+The usual weather is kind, so try `plan like YEAR` too, with any year that `notebook` can show. This
+week still has its own weather. Each later one takes the weather and hours of the week with the same
+number in that year, going round from week 52 to its week 1. If it's the year that you're still in,
+the weeks that haven't come yet have the usual weather, since no plan gives away the future:
+
+    This supposes year 2's weather, and that you keep up with the work.
+    That year isn't over, so usual weather stands in for weeks 11-52.
 
 ## What's proved
 
@@ -118,7 +127,8 @@ Warnings:
 - After its first week, `next N` lets no week pass in which a bed would lose ripe food.
 
 Planning:
-- Making or rubbing out an entry changes nothing but the entries, and `plan` alone changes nothing.
+- Making or rubbing out an entry changes nothing but the entries. `plan` alone changes nothing, and
+  nor does `plan like YEAR`.
 - An entry is refused just when its week is out of season. Otherwise it's for the next time that
   week comes, and takes the place of the bed's entry for that crop.
 - A sowing rubs out just that year's entry for its crop and bed, and no other job touches one. A
@@ -127,7 +137,10 @@ Planning:
   pass in which one is due.
 - The imagined year can be played. Doing its jobs in its weather, none is refused, and the game ends
   up just the same, meals and all. Drawing that year on the page is only tested.
-- The plan's page is given this week's weather, and never asks the forecast.
+- Neither `plan` nor `plan like YEAR` asks the forecast about any week after this one.
+- The weather that's recalled for a year is that year's own, up to this week. Given that record, the
+  weather supposed for a later week is that of the recorded week with its number, if there is one.
+  Handing the right year's record to the imagined gardener is only tested.
 
 ## Where the proofs stop
 
@@ -146,9 +159,10 @@ Planning:
   and the other reasons for which `next` stops early.
 - Reading commands, and all that's printed: headings, news, the order of the warnings, those about
   the table, weeds and the larder, dinners' names, and the rest of the notebook.
-- The order of the entries, which jobs the imagined gardener chooses, the weather that the plan
-  supposes, and all of its page. In drawn games, the gardener is compared with a player who reads
-  the garden page, and the plan is the same for seeds whose later weather differs.
+- The order of the entries, which jobs the imagined gardener chooses, the usual weather and where
+  it stands in, and all of the plan's page. In drawn games, the gardener is compared with a player
+  who reads the garden page, and the plan is the same for seeds whose later weather differs.
+- That a game saved before `plan like` existed can try the years that it has played.
 - The balance. Scripted gardeners show that rotating, weeding, composting and planning for winter
   each pay, and that a year with no bare week is possible.
 - Saving, including a kill, a power cut, a failing disk and two players who share one file.
