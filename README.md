@@ -82,6 +82,8 @@ the weeks that haven't come yet have the usual weather, since no plan gives away
 
 ## What's proved
 
+Here, growing weather is anything but cold, frost or a deep freeze.
+
 Food:
 - Food enters the larder only by a harvest, and the bed loses just what the larder gains.
 - Nothing is eaten after its date. Picking sets that date, and only preserving changes it, once.
@@ -103,9 +105,9 @@ Jobs:
   its weather's hours, and one more after 15 portions were given away. None carry over.
 - An hour picks or preserves 20 portions, or all that there are.
 - A job does its own work, and leaves the rest of the beds, the larder and the heap alone.
-- A command does no job in your garden that it doesn't name, and apart from planning, changes the
-  game only by its jobs or its weeks. Only `next` lets time pass, by no more weeks than were asked
-  for, and looking changes nothing.
+- No job is done in your garden unless you asked for it. Only `next` lets time pass, and by no more
+  weeks than you asked for.
+- Only jobs, passing weeks and your entries change the game. Looking changes nothing.
 
 Beds:
 - A pest multiplies only in a bed where a plant of its host family stands, by 8% in a week of
@@ -127,28 +129,34 @@ Warnings:
 - After its first week, `next N` lets no week pass in which a bed would lose ripe food.
 
 Planning:
-- Making or rubbing out an entry changes nothing but the entries. `plan` alone changes nothing, and
-  nor does `plan like YEAR`.
+- Making or rubbing out an entry changes nothing but the entries. `plan` alone and `plan like YEAR`
+  change nothing.
 - An entry is refused just when its week is out of season. Otherwise it's for the next time that
-  week comes, and takes the place of the bed's entry for that crop.
+  week comes, and takes the place of the bed's entry for that crop. It's only tested that `plan` and
+  `unplan` act on the crop, bed and week that you typed, and on no other entry.
 - A sowing rubs out just that year's entry for its crop and bed, and no other job touches one. A
   week drops just the entries whose season has ended.
-- Each due entry is in the weekend's list of warnings. After its first week, `next N` lets no week
+- An entry is due from its week until its season ends, except in weather that would kill its crop.
+  Each due entry is in the weekend's list of warnings. After its first week, `next N` lets no week
   pass in which one is due.
-- The imagined year can be played. Doing its jobs in its weather, none is refused, and the game ends
-  up just the same, meals and all. Drawing that year on the page is only tested.
-- Neither `plan` nor `plan like YEAR` asks the forecast about any week after this one.
-- The weather that's recalled for a year is that year's own, up to this week. Given that record, the
-  weather supposed for a later week is that of the recorded week with its number, if there is one.
-  Handing the right year's record to the imagined gardener is only tested.
+- You could really play the imagined gardener's year. If you did the same jobs in the same garden
+  and weather, none would be refused, and you'd end up with the same beds, food and meals.
+- Neither `plan` nor `plan like YEAR` looks up the real weather of any week after this one.
+- A year's weather is recalled just as it was, as far as you've had it. When a year is tried, this
+  week keeps its own weather. Each later week takes that of the same week in that year, if you've
+  had it.
+
+It's only tested that the plan gives the gardener your garden and the weather that you asked for,
+and then draws the gardener's year truly.
 
 ## Where the proofs stop
 
 - They begin at a command that has been read, and end before anything is printed or saved. The only
-  words that they cover are those of the warnings about crops.
-- They take the tables in src/crops.stet as given: each crop's family, season, ages, appetite, yield
-  and keeping time. A wrong figure there would be followed faithfully, though tests pin today's.
-- They cover the calls that return, and don't rule out a panic.
+  words that they cover are those of the warnings that a bed's crop will die or rot.
+- They take the tables in src/crops.stet as given: each crop's family, hardiness, season, ages,
+  appetite, yield and keeping time. The game would follow a wrong figure there, though tests check
+  today's.
+- They don't rule out a crash.
 
 ## What's only tested
 
