@@ -46,6 +46,66 @@ test "a harvest by itself goes on to every ripe bed, until the hours run out" {
     """
 }
 
+test "a harvest by itself saves two beds' last radishes before a few heads of broccoli" {
+  var game = Game(1)
+  _ = game.type("sow radish 3 4")
+  for _ in 0..6 { _ = game.type("next") }
+  expect game.type("harvest") == """
+    You pick 20 radish from bed 3, which is now free.
+    You pick 20 radish from bed 4, which is now free.
+    The next job would take 1 hour, and you have 0.
+    (0 hours left)
+    """
+  expect game.type("next").starts_with("""
+    Week 7. You ate 14 portions: radishes with butter (7).
+      The broccoli in bed 2 needs picking: 10 rotted.\n\n
+    """)
+}
+
+// In week 30, with beets and carrots that can wait in beds 1 and 2, and tender crops in 5 and 6.
+fn game_before_frost() -> Game {
+  var game = Game(1)
+  _ = game.type_all("clear 1 2; next 17; next; sow bean 5; sow zucchini 6")
+  _ = game.type_all("next; sow beet 1; sow carrot 2")
+  while game.week() + 1 < 30 { _ = game.type("next") }
+  game
+}
+
+test "a harvest by itself begins with what's at risk, even with time for every bed" {
+  var game = game_before_frost()
+  expect game.type("harvest") == """
+    You pick 20 zucchini from bed 6, leaving 19.
+    You pick 20 bean from bed 5, leaving 9.
+    You pick 20 beet from bed 1, leaving 27.
+    (1 hour left)
+    """
+}
+
+test "a harvest by itself saves what this week's frost would take" {
+  var game = game_before_frost()
+  expect game.type_all("harvest; next 4; next 3; next 2; next; harvest") == """
+    You pick 20 bean from bed 5, leaving 7.
+    You pick 20 zucchini from bed 6, leaving 16.
+    The next job would take 1 hour, and you have 0.
+    (0 hours left)
+    """
+  expect game.type("next").starts_with("""
+    Week 34. You ate 14 portions: buttered beans (7).
+      The bean in bed 5 froze to death, with 7 unpicked.
+      The zucchini in bed 6 froze to death, with 16 unpicked.\n\n
+    """)
+}
+
+test "beds that are named are picked in that order, whatever is at risk" {
+  var game = game_before_frost()
+  expect game.type("harvest 5 1 6") == """
+    You pick 20 bean from bed 5, leaving 9.
+    You pick 20 beet from bed 1, leaving 27.
+    You pick 20 zucchini from bed 6, leaving 19.
+    (1 hour left)
+    """
+}
+
 test "help is promised with the gift that earns it, and then it comes" {
   var game = Game(1)
   _ = game.type("harvest 1")
