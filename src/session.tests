@@ -106,6 +106,50 @@ test "beds that are named are picked in that order, whatever is at risk" {
     """
 }
 
+// The ripe portions that the beds lose if the week passes now.
+fn lost_this_week(take game: Game) -> Int {
+  recorded = game.unpicked.size
+  _ = game.end_week()
+  game.unpicked[recorded..].sum(loss => loss.portions)
+}
+
+fn after_picking(take game: Game, number: BedNumber) -> Game {
+  _ = game.type("harvest {number}")
+  game
+}
+
+// Tries every choice among these beds that there's time for, with a basket from each.
+fn least_loss(game: Game, beds: [BedNumber]) -> Int {
+  if beds.is_empty() or game.hours_left == 0 { return lost_this_week(game) }
+  min(least_loss(game, beds[1..]), least_loss(after_picking(game, beds[0]), beds[1..]))
+}
+
+test "a harvest by itself loses the least that any choice of beds could, and goes by what it saves" (
+  seed: u32,
+) {
+  // This player sows every bed and seldom picks, so that many are ripe at once.
+  var game = Game(seed), rng = random.new(seed)
+  for _ in 0..52 {
+    for _ in 0..8 {
+      _ = game.type("sow {crops.Crop.all[rng.below(17)].name} {rng.between(1, 8)}")
+    }
+
+    _ = game.type("harvest {rng.between(1, 8)}")
+    ripe = game.numbers_where(bed => bed.ripe() > 0)
+    if not ripe.is_empty() {
+      var alone = copy game, named = copy game
+      text = alone.type("harvest")
+      expect lost_this_week(alone) == least_loss(game, ripe)
+
+      order = ripe.sorted_by(number => (lost_this_week(after_picking(game, number)), number))
+      expect text == named.type("harvest {order.map(number => "{number}").join(" ")}")
+      expect alone == named
+    }
+
+    _ = game.end_week()
+  }
+}
+
 test "help is promised with the gift that earns it, and then it comes" {
   var game = Game(1)
   _ = game.type("harvest 1")
