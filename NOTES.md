@@ -24,6 +24,8 @@
 12. Trying a year's weather costs nothing and changes nothing. Afterward, `plan` alone supposes
     usual weather, just as before.
 13. `plan like` works in a game that I saved before it existed, for the years that I played then too.
+14. After `harvest` by itself, my beds lose no more ripe food this week than they would with any
+    other choice of beds, a basket from each, in the same hours.
 
 ## Other rules
 - A year has 52 weeks and begins in March. Each week is a weekend's jobs, then the meals, then the

@@ -26,6 +26,10 @@ you've picked. The garden page warns you before a bed loses ripe food, and `next
 
     ! The broccoli in bed 2 needs picking: 10 will rot this week.
 
+`harvest` by itself picks a basket from each ripe bed, for as long as the hours last. It begins where
+a basket saves the most of what this week would take by weather, age or rot, which is 20 portions at
+most. Ties go to the lowest bed. Beds that you name are picked in your order.
+
 When a year ends, the notebook shows how it went:
 
     The table was bare for 6 of 52 weeks, and full for 42.

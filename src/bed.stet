@@ -215,6 +215,14 @@ pub spec fn Bed.loss_in_week(self, weather: Weather) -> Size {
   waste?.portions else 0
 }
 
+// The ripe portions that this week would take, by weather, age or rot.
+pub fn Bed.at_risk(self, weather: Weather) -> Size {
+  planting = @planting else return 0
+  will_die =
+    kills(weather, planting.crop.hardiness) or planting.age + 1 >= habit(planting.crop).lifespan()
+  if will_die { planting.ripe } else { planting.about_to_rot() }
+}
+
 pub fn Bed.pass_week(edit self, weather: Weather) -> Waste? {
   claim @soil == soil_after_week(old @soil, (old @planting)?.crop, weather)
 
@@ -249,6 +257,7 @@ pub fn Bed.pass_week(edit self, weather: Weather) -> Waste? {
   claim if result is some(waste) { waste.crop == (old @planting)?.crop }
 
   // The loss is known beforehand: all that's ripe if the plant dies, or else what's about to rot.
+  claim (result?.portions else 0) == (old self).at_risk(weather)
   claim if old @planting is some(was) {
     (result?.portions else 0) == if @planting is none { was.ripe } else { was.about_to_rot() }
   }

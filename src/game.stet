@@ -116,6 +116,13 @@ pub fn Game.numbers_where(self, is_wanted: fn(Bed) -> Bool) -> List<BedNumber> {
   numbers
 }
 
+// The ripe beds, beginning with the one where a basket saves the most. Ties go to the lowest bed.
+pub fn Game.ripe_beds_by_risk(self) -> List<BedNumber> {
+  weather = @weather()
+  @numbers_where(bed => bed.ripe() > 0)
+    .sorted_by(number => (-min(@bed(number).at_risk(weather), basket_size), number))
+}
+
 pub fn Game.fresh_portions(self, crop: Crop) -> Size {
   @larder.stored.count(portion => portion.is_fresh(crop))
 }

@@ -216,7 +216,7 @@ pub fn reply(edit game: Game, command: Command) -> Text {
   match command {
     :work(jobs) => work(edit game, jobs)
     :harvest_all => {
-      ripe = game.numbers_where(bed => bed.ripe() > 0)
+      ripe = game.ripe_beds_by_risk()
       if ripe.is_empty() { return "Nothing is ripe." }
       work(edit game, ripe.map(number => Job.harvest(number)))
     }
