@@ -109,6 +109,10 @@ Jobs:
   its weather's hours, and one more after 15 portions were given away. None carry over.
 - An hour picks or preserves 20 portions, or all that there are.
 - A job does its own work, and leaves the rest of the beds, the larder and the heap alone.
+- Each portion that you pick from a bed is one fewer for this week to take, until none is at risk.
+- The list of beds for `harvest` by itself has each ripe bed once, and no other, in the order given
+  above. No choice of beds that there's time for, with a basket from each, saves more than the first
+  on that list do. It's only tested that `harvest` then works through the list.
 - No job is done in your garden unless you asked for it. Only `next` lets time pass, and by no more
   weeks than you asked for.
 - Only jobs, passing weeks and your entries change the game. Looking changes nothing.

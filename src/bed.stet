@@ -185,6 +185,11 @@ pub fn Bed.pick(edit self, portions: Size) -> Waste? {
     }
   }
 
+  // Each portion that's picked is one fewer for the week to take, until none is at risk.
+  claim every weather: Weather {
+    @at_risk(weather) == max((old self).at_risk(weather) - portions, 0)
+  }
+
   edit planting = @planting else panic("the bed has a crop")
   planting.ripe -= portions
   planting.picked += portions
