@@ -216,6 +216,44 @@ test "a suggestion has just the weeks that the almanac's columns allow" {
   }
 }
 
+// The page's "To fill" line, unwrapped.
+fn advice_on(shown: Str) -> Text? {
+  shown.replace("\n  ", " ")
+    .lines()
+    .first_where(line => line.starts_with("To fill"))
+    .map(line => Text(line))
+}
+
+test "favas aren't suggested in the weather of a year whose deep freeze would kill them" {
+  var game = Game(1)
+  _ = typed(edit game, "clear 1 2")
+  for _ in 0..52 + 30 { _ = game.end_week() }
+  expect advice_on(typed(edit game, "plan radish 3 1; plan"))
+    == "To fill week 7, try: radish in weeks 1-3, fava in week 31, spinach in week 1."
+  expect advice_on(typed(edit game, "plan like 1"))
+    == "To fill week 7, try: radish in weeks 1-3, spinach in week 1."
+}
+
+test "tender crops are suggested for the week of the first frost, and for none after it" {
+  summer = "plan spinach 3 6; plan pea 4 3; plan zucchini 5 10"
+  expect plan_after(1, "{summer}; plan carrot 6 13").contains("""
+    To fill week 35, try: cabbage in weeks 6-15, kale in weeks 9-15, potato in
+      weeks 13-14, tomato in week 15, leek in weeks 7-11, carrot in weeks 13-20,
+      parsnip in weeks 3-5, bean in week 18, spinach in weeks 25-28, beet in weeks
+      17-20, zucchini in weeks 16-18, squash in week 15.
+    """)
+  expect plan_after(1, "{summer}; plan carrot 6 14").contains("""
+    To fill week 36, try: cabbage in weeks 7-16, kale in weeks 9-16, leek in
+      weeks 7-12, carrot in weeks 14-20, parsnip in weeks 3-6, spinach in weeks
+      26-28, beet in weeks 18-20.
+    """)
+  expect plan_after(1, "{summer}; plan bean 6 18").contains("""
+    To fill week 37, try: cabbage in weeks 8-16, kale in weeks 9-17, leek in
+      weeks 7-13, carrot in weeks 15-20, parsnip in weeks 3-7, spinach in weeks
+      27-28, beet in weeks 19-20.
+    """)
+}
+
 // The row of a notebook's page that charts the table.
 fn notebook_row(game: Game, year: Int) -> Text { notebook.page(game, year).lines()[3] }
 
