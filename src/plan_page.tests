@@ -1,4 +1,6 @@
+import random
 import ./almanac
+import ./bed { Bed }
 import ./helpers { planned_game, typed }
 
 fn plan_after(seed: u32, lines: Str) -> Text {
@@ -252,6 +254,79 @@ test "tender crops are suggested for the week of the first frost, and for none a
       weeks 7-13, carrot in weeks 15-20, parsnip in weeks 3-7, spinach in weeks
       27-28, beet in weeks 19-20.
     """)
+}
+
+// 52 weeks of weather, in which a frost or a deep freeze may come at any time.
+fn drawn_skies(seed: u32) -> List<Weather> {
+  var rng = random.new(seed)
+  odds = rng.between(2, 30)
+  List.filled_by(52, _ => match rng.below(odds) {
+    0 => Weather.deep_freeze
+    1 | 2 => :frost
+    else => :mild
+  })
+}
+
+// The page under these skies, which begin with this week's.
+fn page_under(game: Game, skies: [Weather]) -> Text {
+  weeks = List.filled_by(52, index => skies[(index - game.week()).floor_mod(52)])
+  page(game, skies[0], WeatherRecord { year: 1, weeks })
+}
+
+// Really grows the crop, and returns the weekends on which it can be picked, counting from 0.
+fn pickable_in(take bed: Bed, crop: Crop, sown: Int, skies: [Weather]) -> List<Int> {
+  var offsets = List<Int>()
+  bed.sow(crop, sown)
+  for offset in sown..52 {
+    if bed.ripe() > 0 { offsets.push(offset) }
+    _ = bed.pass_week(skies[offset])
+  }
+
+  offsets
+}
+
+// For each of the 52 weeks, the sowings that would really have something to pick in it.
+fn sowings_that_bear(game: Game, skies: [Weather]) -> List<List<(Crop, Int)>> {
+  var sowings = List.filled(52, List<(Crop, Int)>())
+  for crop in Crop.all {
+    for sown in 0..52 {
+      number = week_of_year(game.week() + sown)
+      if not crop.can_be_sown(number) { continue }
+      for offset in pickable_in(Bed(game.bed(1).soil), crop, sown, skies) {
+        sowings[offset].push((crop, number))
+      }
+    }
+  }
+
+  sowings
+}
+
+test "the advice has just the sowings that would really bear, for the first bare week that has any" (
+  seed: u32,
+  weeks: u8,
+) {
+  game = planned_game(seed, weeks)
+  skies = drawn_skies(seed)
+  shown = page_under(game, skies)
+  table_row = shown.lines()[10].trim_prefix("Table  ")
+  var expected: Text? = none
+  for offset, sowings in sowings_that_bear(game, skies) {
+    if table_row[offset] != '.' or sowings.is_empty() { continue }
+    var runs = List<Text>()
+    for run in sowings.chunks_by(sowing => sowing.0) {
+      (crop, first) = run[0]
+      last = run[run.size - 1].1
+      expect last - first + 1 == run.size
+      runs.push(
+        "{crop.name} in " + if first == last { "week {first}" } else { "weeks {first}-{last}" }
+      )
+    }
+
+    expected = "To fill week {week_of_year(game.week() + offset)}, try: {runs.join(", ")}."
+    break
+  }
+
+  expect advice_on(shown) == expected
 }
 
 // The row of a notebook's page that charts the table.
