@@ -26,6 +26,8 @@
 13. `plan like` works in a game that I saved before it existed, for the years that I played then too.
 14. After `harvest` by itself, my beds lose no more ripe food this week than they would with any
     other choice of beds, a basket from each, in the same hours.
+15. The plan never suggests a sowing that its own weather would kill before the week that it's meant
+    to fill.
 
 ## Other rules
 - A year has 52 weeks and begins in March. Each week is a weekend's jobs, then the meals, then the
@@ -85,9 +87,10 @@
   has no `*` in the first week, and a crop that's already gone isn't listed.
 - The plan's gaps are split at a year's end. An entry that isn't sown within the 52 weeks is listed
   as having "no room or time", even if its season hasn't ended by then.
-- "To fill" is for the first bare week that a sowing could still reach, and goes by the almanac's
-  "Sow in", "Ripens" and "Bears" alone. It ignores beds, hours and frost, and its weeks may be next
-  year's. With no such week, there's no line.
+- "To fill" is for the first bare week that a sowing could still reach, by the almanac's "Sow in",
+  "Ripens" and "Bears". A sowing doesn't count if the page's weather would kill it in any week from
+  its own to the one before the bare week. The line ignores beds, hours and the larder, and its
+  weeks may be next year's. With no such week, there's no line.
 - `plan like YEAR` is the plan's page with other weather. This week keeps its own weather and hours.
   Each later one takes those of the week with its number in YEAR, going round from week 52 to week 1
   of that same year. YEAR is read as `notebook` reads it, and gets the same reply if it hasn't begun.

@@ -149,6 +149,8 @@ Planning:
   pass in which one is due.
 - You could really play the imagined gardener's year. If you did the same jobs in the same garden
   and weather, none would be refused, and you'd end up with the same beds, food and meals.
+- The page's weather kills no sowing that's found for "To fill" before the week that it's meant to
+  fill. It's only tested that every other sowing is found, and that the line gives just those.
 - Neither `plan` nor `plan like YEAR` looks up the real weather of any week after this one.
 - A year's weather is recalled just as it was, as far as you've had it. When a year is tried, this
   week keeps its own weather. Each later week takes that of the same week in that year, if you've
@@ -176,8 +178,9 @@ and then draws the gardener's year truly.
 - Reading commands, and all that's printed: headings, news, the order of the warnings, those about
   the table, weeds and the larder, dinners' names, and the rest of the notebook.
 - The order of the entries, which jobs the imagined gardener chooses, the usual weather and where
-  it stands in, and all of the plan's page. In drawn games, the gardener is compared with a player
-  who reads the garden page, and the plan is the same for seeds whose later weather differs.
+  it stands in, and the rest of the plan's page. In drawn games, the gardener is compared with a
+  player who reads the garden page, "To fill" is compared with really growing each sowing, and the
+  plan is the same for seeds whose later weather differs.
 - That a game saved before `plan like` existed can try the years that it has played.
 - The balance. Scripted gardeners show that rotating, weeding, composting and planning for winter
   each pay, and that a year with no bare week is possible.

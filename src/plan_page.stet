@@ -5,7 +5,7 @@ import ./game { BedNumber, Game, WeatherRecord }
 import ./larder { Page }
 import ./notebook
 import ./plan { Entry }
-import ./weather { Weather }
+import ./weather { Weather, kills }
 import ./wording { life_story, short_date, wrapped }
 import ./year_ahead { Weekend, Year, imagine, supposed_weather }
 
@@ -24,11 +24,20 @@ fn bed_row(weekends: [Weekend], number: BedNumber) -> Text {
 }
 
 // The weeks from `now` on in which the crop could be sown, to be bearing in the week `wanted`.
-fn weeks_to_sow(crop: Crop, wanted: Week, now: Week) -> List<Week> {
+// That week's own weather doesn't matter, since picking comes first. The skies begin with `now`.
+fn weeks_to_sow(crop: Crop, wanted: Week, now: Week, skies: [Weather]) -> List<Week> {
+  claim every sown in result {
+    now <= sown < wanted
+      and every offset in sown - now..wanted - now { not kills(skies[offset], crop.hardiness) }
+  }
+
   growth = habit(crop)
   var weeks = List<Week>()
   for week in max(now, wanted - growth.lifespan() + 1)..wanted - growth.ripens + 1 {
-    if crop.can_be_sown(week_of_year(week)) { weeks.push(week) }
+    if not crop.can_be_sown(week_of_year(week)) { continue }
+    if not skies[week - now..wanted - now].any(sky => kills(sky, crop.hardiness)) {
+      weeks.push(week)
+    }
   }
 
   weeks
@@ -36,17 +45,17 @@ fn weeks_to_sow(crop: Crop, wanted: Week, now: Week) -> List<Week> {
 
 // Such as "radish in weeks 6-8". No crop bears for as long as it's out of season, so its sowing
 // weeks are always one run.
-fn suggestion(crop: Crop, wanted: Week, now: Week) -> Text? {
-  weeks = weeks_to_sow(crop, wanted, now)
+fn suggestion(crop: Crop, wanted: Week, now: Week, skies: [Weather]) -> Text? {
+  weeks = weeks_to_sow(crop, wanted, now, skies)
   (first, last) = (week_of_year(try weeks.first()), week_of_year(try weeks.last()))
   "{crop.name} in {calendar.describe_weeks(first, last)}"
 }
 
 // What to sow for the first bare week that a sowing could still reach. The pages begin with `now`.
-fn advice(pages: [Page], now: Week) -> Text? {
+fn advice(pages: [Page], now: Week, skies: [Weather]) -> Text? {
   for offset, meals in pages {
     if not meals.is_bare() { continue }
-    suggestions = Crop.all.filter_map(crop => suggestion(crop, now + offset, now))
+    suggestions = Crop.all.filter_map(crop => suggestion(crop, now + offset, now, skies))
     if not suggestions.is_empty() {
       return wrapped("To fill week {week_of_year(now + offset)}, try: {suggestions.join(", ")}.")
     }
@@ -92,9 +101,19 @@ pub fn page(game: Game, weather_now: Weather, like: WeatherRecord?) -> Text {
   // The real weather of later weeks can have no effect on the page.
   claim never uses weather.forecast
 
+  // The page's weather kills no suggested sowing before the week that it's meant to fill.
+  claim every weeks_to_sow(crop, wanted, _, _) returned weeks {
+    every sown in weeks {
+      every week in sown..wanted {
+        not kills(supposed_weather(week, game.week(), weather_now, like), crop.hardiness)
+      }
+    }
+  }
+
   now = game.week()
   year = imagine(game, week => supposed_weather(week, now, weather_now, like))
   pages = year.after.larder.past[now..]
+  skies = List.filled_by(pages.size, later => supposed_weather(now + later, now, weather_now, like))
   var lines: List<Text> = ["== Plan from {short_date(now)} ==", "       {notebook.month_row(now)}"]
   for number in 1..=8 { lines.push("Bed {number}  {bed_row(year.weekends, number)}") }
   lines.append([
@@ -104,7 +123,7 @@ pub fn page(game: Game, weather_now: Weather, like: WeatherRecord?) -> Text {
     "",
     notebook.gap_listing(pages, now),
   ])
-  if advice(pages, now) is some(line) { lines.push(line) }
+  if advice(pages, now, skies) is some(line) { lines.push(line) }
   lines.push("")
   for number in 1..=8 {
     lines.append(notebook.bed_entry(number, bed_stories(game, year, number)))

@@ -187,20 +187,22 @@ fn bare_in(offsets: [Int]) -> List<Page> {
   List.filled_by(52, offset => if offsets.has(offset) { Page {} } else { fed })
 }
 
+const mild_year: List<Weather> = List.filled(52, Weather.mild)
+
 test "bare weeks that no sowing can reach are passed over, and may leave no advice" {
-  expect advice(bare_in([0, 3]), 0) is none
-  expect advice(bare_in([0, 3, 4, 5]), 0) == "To fill week 5, try: radish in week 1."
-  expect advice(bare_in([10, 15]), 37) is none
+  expect advice(bare_in([0, 3]), 0, mild_year) is none
+  expect advice(bare_in([0, 3, 4, 5]), 0, mild_year) == "To fill week 5, try: radish in week 1."
+  expect advice(bare_in([10, 15]), 37, mild_year) is none
 }
 
 test "the sowing may be this year's or next year's, and a long list is wrapped" {
-  expect advice(bare_in([30]), 30) == """
+  expect advice(bare_in([30]), 30, mild_year) == """
     To fill week 9, try: radish in weeks 3-5, fava in weeks 31-33, spinach in
       weeks 1-3.
     """
 }
 
-test "a suggestion has just the weeks that the almanac's columns allow" {
+test "with no frost, a suggestion has just the weeks that the almanac's columns allow" {
   row = almanac.overview().lines()[each(1..=17)].words().map(word => Text(word))
   crop = Crop.from_name(row[0]) else panic("the row is a crop's")
   [from, to, ripens, bears] = "{row[2]}-{row[3]}-{row[4]}".split('-')
@@ -212,7 +214,7 @@ test "a suggestion has just the weeks that the almanac's columns allow" {
         from <= week % 52 + 1 <= to and week + ripens <= wanted < week + ripens + bears
       })
 
-      expect weeks_to_sow(crop, wanted, now) == weeks
+      expect weeks_to_sow(crop, wanted, now, mild_year) == weeks
       for at in 1..weeks.size { expect weeks[at] % 52 == weeks[at - 1] % 52 + 1 }
     }
   }
