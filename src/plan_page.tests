@@ -331,6 +331,26 @@ test "the advice has just the sowings that would really bear, for the first bare
   expect advice_on(shown) == expected
 }
 
+test "entries that meet only frost are held up by it, whatever is in the bed" {
+  var game = Game(20)
+  _ = typed(edit game, "clear 1 2; next 10; plan tomato 3 10; plan potato 4 8")
+  _ = typed(edit game, "plan leek 5 8; plan kale 5 10; plan bean 5 10")
+  expect typed(edit game, "plan like 1").contains("""
+    Bed 3  tomato (penciled in for week 10): held up by frost
+    Bed 4  potato (penciled in for week 8): held up by frost
+    Bed 5  leek (sown year 2, week 8): 0 picked; still growing
+           kale (penciled in for week 10): no room or time
+           bean (penciled in for week 10): held up by frost
+    """)
+  expect typed(edit game, "plan").contains("""
+    Bed 3  tomato (sown year 2, week 10): 0 picked; still growing
+    Bed 4  potato (sown year 2, week 8): 0 picked; still growing
+    Bed 5  leek (sown year 2, week 8): 0 picked; still growing
+           kale (penciled in for week 10): no room or time
+           bean (penciled in for week 10): no room or time
+    """)
+}
+
 // The row of a notebook's page that charts the table.
 fn notebook_row(game: Game, year: Int) -> Text { notebook.page(game, year).lines()[3] }
 
