@@ -351,6 +351,50 @@ test "entries that meet only frost are held up by it, whatever is in the bed" {
     """)
 }
 
+test "room and time are never blamed for the only entry in an empty garden" (seed: u32) {
+  var game = Game(seed)
+  _ = typed(edit game, "clear 1 2")
+  for week in 1..=12 {
+    _ = game.end_week()
+    for crop in [Crop.radish, :potato, :tomato] {
+      var planned = copy game
+      shown = typed(edit planned, "plan {crop.name} 3 {week}; plan like 1")
+      expect not shown.contains("no room or time")
+    }
+  }
+}
+
+// Whether the crop would really freeze in the week that it's sown.
+fn freezes_at_once(take bed: Bed, crop: Crop, sky: Weather) -> Bool {
+  bed.sow(crop, 0)
+  bed.pass_week(sky) is some(waste) and waste.ending == :frozen
+}
+
+test "frost is blamed for just the unsown entries that have no safe weekend on the page" (
+  seed: u32,
+  weeks: u8,
+  cold_spell: u8,
+) {
+  game = planned_game(seed, weeks)
+  var skies = drawn_skies(seed)
+  for edit sky in skies[52 - Int(cold_spell) % 53..] { sky = :frost }
+  shown = page_under(game, skies)
+  stories = shown.split_text("\nBed ").list().last_items(8)
+  for entry in game.plan.entries {
+    unsown = "{entry.crop.name} (penciled in for week {entry.week % 52 + 1}): "
+    reason = stories[entry.bed - 1].cut_text(unsown).1 else continue
+    var expected = "held up by frost"
+    for offset, sky in skies {
+      if game.week() + offset < entry.week { continue }
+      if not freezes_at_once(Bed(game.bed(1).soil), entry.crop, sky) {
+        expected = "no room or time"
+      }
+    }
+
+    expect reason.lines()[0] == expected
+  }
+}
+
 // The row of a notebook's page that charts the table.
 fn notebook_row(game: Game, year: Int) -> Text { notebook.page(game, year).lines()[3] }
 
