@@ -85,8 +85,9 @@
   weekend counts as seen, so `next` lets that week pass as usual.
 - The plan begins with the garden as it is now. So a bed that I've already picked clean this weekend
   has no `*` in the first week, and a crop that's already gone isn't listed.
-- The plan's gaps are split at a year's end. An entry that isn't sown within the 52 weeks is listed
-  as having "no room or time", even if its season hasn't ended by then.
+- The plan's gaps are split at a year's end. An entry that isn't sown within the 52 weeks is "held up
+  by frost" if the weather would kill its crop on every one of the page's weekends from the entry's
+  week on, whatever is in the bed. Any other has "no room or time", even if its season hasn't ended.
 - "To fill" is for the first bare week that a sowing could still reach, by the almanac's "Sow in",
   "Ripens" and "Bears". A sowing doesn't count if the page's weather would kill it in any week from
   its own to the one before the bare week. The line ignores beds, hours and the larder, and its

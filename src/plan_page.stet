@@ -68,8 +68,14 @@ fn was_sown(entry: Entry, year: Year) -> Bool {
   year.weekends.any(weekend => weekend.jobs.has(:sow(entry.bed, entry.crop)))
 }
 
+// The skies begin with `now`, which is after the week of an entry that's overdue.
+fn why_unsown(entry: Entry, now: Week, skies: [Weather]) -> Text {
+  is_held_up = skies[max(entry.week - now, 0)..].all(sky => kills(sky, entry.crop.hardiness))
+  if is_held_up { "held up by frost" } else { "no room or time" }
+}
+
 // The bed's crops from today's on, and then its entries that weren't sown.
-fn bed_stories(game: Game, year: Year, number: BedNumber) -> List<Text> {
+fn bed_stories(game: Game, year: Year, number: BedNumber, skies: [Weather]) -> List<Text> {
   bed = year.after.bed(number)
   ended = bed.history[game.bed(number).history.size..]
   var stories = ended.map(past => life_story(past.planting, past.ending))
@@ -77,7 +83,8 @@ fn bed_stories(game: Game, year: Year, number: BedNumber) -> List<Text> {
   for entry in game.plan.entries {
     if entry.bed == number and not was_sown(entry, year) {
       week = week_of_year(entry.week)
-      stories.push("{entry.crop.name} (penciled in for week {week}): no room or time")
+      reason = why_unsown(entry, game.week(), skies)
+      stories.push("{entry.crop.name} (penciled in for week {week}): {reason}")
     }
   }
 
@@ -126,7 +133,7 @@ pub fn page(game: Game, weather_now: Weather, like: WeatherRecord?) -> Text {
   if advice(pages, now, skies) is some(line) { lines.push(line) }
   lines.push("")
   for number in 1..=8 {
-    lines.append(notebook.bed_entry(number, bed_stories(game, year, number)))
+    lines.append(notebook.bed_entry(number, bed_stories(game, year, number, skies)))
   }
 
   lines.join("\n")
