@@ -89,7 +89,12 @@ test "the warning comes with no hours left, and after the one about spoiling" {
 
 test "several weeks stop at a due entry, which waits out a frost and ends with its season" {
   var game = Game(1)
-  _ = typed(edit game, "clear 1 2; plan onion 3 7; plan pea 4 3; plan potato 5 8; sow pea 4")
+  _ = typed(edit game, "clear 1 2; plan onion 3 7; plan pea 4 3; plan potato 5 8")
+  expect typed(edit game, "sow pea 4") == """
+    You sow pea in bed 4, to ripen in week 13 (May).
+    That rubs out the pea penciled in for week 3.
+    (1 hour left)
+    """
   expect warnings_on(typed(edit game, "next 12")) == ["! It's time to sow onion in bed 3."]
   expect game.week() + 1 == 7
   expect warnings_on(typed(edit game, "next 12")) == ["! It's time to sow onion in bed 3."]
@@ -109,6 +114,26 @@ test "a sowing rubs out only this year's entry for that crop and bed, and only i
   )
   _ = typed(edit game, "sow radish 3 5 1")
   expect listed(game) == "radish 1 2, pea 3 9, radish 4 9, radish 5 53"
+}
+
+test "a sowing says so when it rubs out an entry whose week hasn't come, and only then" {
+  var game = Game(1)
+  _ = typed(edit game, "plan radish 1 20; plan radish 3 20; plan radish 4 1; plan radish 5 2")
+  expect typed(edit game, "plan leek 3 9; sow radish 3 4 5 1") == """
+    You sow radish in bed 3, to ripen in week 5 (April).
+    That rubs out the radish penciled in for week 20.
+    You sow radish in bed 4, to ripen in week 5 (April).
+    You sow radish in bed 5, to ripen in week 5 (April).
+    That rubs out the radish penciled in for week 2.
+    Bed 1 is in use. Harvest it to the end, or clear it.
+    (1 hour left)
+    """
+  expect listed(game) == "leek 3 9, radish 1 20"
+  expect typed(edit game, "next; plan radish 6 1; sow radish 6") == """
+    You sow radish in bed 6, to ripen in week 6 (April).
+    (2 hours left)
+    """
+  expect listed(game) == "leek 3 9, radish 1 20, radish 6 53"
 }
 
 test "next year's entry sits out the rest of this season, and is due through all of its own" {
