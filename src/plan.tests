@@ -1,6 +1,6 @@
 import random
 import ./game { Game }
-import ./helpers { busy_game, typed }
+import ./helpers { busy_game, planned_game, typed }
 
 fn listed(game: Game) -> Text {
   game.plan.entries.map(entry => "{entry.crop.name} {entry.bed} {entry.week + 1}").join(", ")
@@ -134,6 +134,30 @@ test "a sowing says so when it rubs out an entry whose week hasn't come, and onl
     (2 hours left)
     """
   expect listed(game) == "leek 3 9, radish 1 20, radish 6 53"
+}
+
+test "a sowing's reply is the same as with no plan, but for a line on each later entry that's gone" (
+  seed: u32,
+  weeks: u8,
+) {
+  game = planned_game(seed, weeks)
+  var no_plan = copy game
+  for entry in game.plan.entries { _ = no_plan.rub_out(entry.bed, entry.crop) }
+  for crop in Crop.all {
+    for bed in 1..=8 {
+      lines = "clear {bed}; sow {crop.name} {bed}"
+      var planned = copy game, unplanned = copy no_plan
+      reply = typed(edit planned, lines)
+      var expected = typed(edit unplanned, lines).lines().map(line => Text(line))
+      for entry in game.plan.entries {
+        if entry.week <= game.week() or planned.plan.entries.has(entry) { continue }
+        notice = "That rubs out the {entry.crop.name} penciled in for week {entry.week % 52 + 1}."
+        expected.insert(expected.size - 1, notice)
+      }
+
+      expect reply == expected.join("\n")
+    }
+  }
 }
 
 test "next year's entry sits out the rest of this season, and is due through all of its own" {
