@@ -28,6 +28,7 @@
     other choice of beds, a basket from each, in the same hours.
 15. The plan never suggests a sowing that its own weather would kill before the week that it's meant
     to fill.
+16. A sowing never rubs out an entry for a later week without telling me.
 
 ## Other rules
 - A year has 52 weeks and begins in March. Each week is a weekend's jobs, then the meals, then the
@@ -77,7 +78,8 @@
   bed may be in use, but a week out of season is refused, and any earlier entry then stays. A bed
   has one entry for each crop, so a second moves it. Entries are saved, and older saves have none.
 - `unplan` rubs an entry out, and so does sowing that crop in that bed in the entry's year, even
-  early. A sowing that's refused leaves it.
+  early. A sowing that's refused leaves it. If the entry's week hasn't come yet, and only then, a
+  line straight after what's said about that sowing names its crop and week.
 - An entry is due from its week until its crop's season ends, and is then dropped without a word.
   It isn't due on a weekend whose weather would kill that crop.
 - Each due entry has a warning, after all the others, even if the bed is in use or no hours are

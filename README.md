@@ -144,6 +144,8 @@ Planning:
   `unplan` act on the crop, bed and week that you typed, and on no other entry.
 - A sowing rubs out just that year's entry for its crop and bed, and no other job touches one. A
   week drops just the entries whose season has ended.
+- If a job rubs out an entry for a later week, the lines about that job have one for the entry. Its
+  words, its place in the reply, and that no other entry gets one, are only tested.
 - An entry is due from its week until its season ends, except in weather that would kill its crop.
   Each due entry is in the weekend's list of warnings. After its first week, `next N` lets no week
   pass in which one is due.

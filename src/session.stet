@@ -8,6 +8,7 @@ import ./game { BedNews, BedNumber, Count, Game, Job, Refusal, WeekReport, gener
 import ./kitchen
 import ./larder { appetite }
 import ./notebook
+import ./plan { Entry }
 import ./plan_page
 import ./views
 import ./wording { hours, notable_loss, portions, short_date, tally, weeks, wrapped }
@@ -101,16 +102,39 @@ spec fn is_reached_by_play(start: Game, state: Game) -> Bool {
     or (any Game.end_week(after) returned _ { identical(state, after) })
 }
 
+fn rub_out_notice(entry: Entry) -> Text {
+  "That rubs out the {entry.crop.name} penciled in for week {calendar.week_of_year(entry.week)}."
+}
+
+// Does a job, and returns the lines that tell of it.
+fn do_job(edit game: Game, job: Job) -> List<Text> {
+  // No entry for a later week is rubbed out without a word.
+  claim every entry in old game.plan.entries {
+    if entry.week > game.week() and not game.plan.entries.has(entry) {
+      succeeds and result.has(rub_out_notice(entry))
+    }
+  }
+
+  to_come = game.plan.entries.filter(entry => entry.week > game.week())
+  count = game.work(job)
+  var lines: List<Text> = [wrapped(describe(job, count, game))]
+  for entry in to_come {
+    if not game.plan.entries.has(entry) { lines.push(rub_out_notice(entry)) }
+  }
+
+  lines
+}
+
 // Does the jobs in order, and stops at one that's refused.
 fn work(edit game: Game, jobs: [Job]) -> Text {
   var lines = List<Text>()
   for job in jobs {
-    count = game.work(job) catch refusal {
+    told = do_job(edit game, job) catch refusal {
       lines.push(explain(refusal, game))
       break
     }
 
-    lines.push(wrapped(describe(job, count, game)))
+    lines.append(told)
   }
 
   lines.push("({hours(game.hours_left)} left)")
@@ -207,6 +231,9 @@ pub fn reply(edit game: Game, command: Command) -> Text {
     :pencil_in(_, _, _) | :rub_out(_, _) => game.differs_only_in_plan(old game)
     else => identical(game, old game)
   }
+
+  // Every job in the real garden comes with `do_job`'s account of it.
+  claim never uses Game.work except [do_job, plan_page.page]
 
   // No plan, in any year's weather, asks the forecast about a week after this one.
   claim before weather.forecast(_, week) {
