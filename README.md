@@ -40,6 +40,11 @@ When a year ends, the notebook shows how it went:
 Some advice: plan for spring a year ahead, leave three years before a family returns to a bed, and
 weed before the weeds set seed.
 
+There's a limit to the trouble that a favorite brings, since its pest shrinks for the rest of the
+year. A crop that stands for only a few growing weeks a year brings trouble slowly, or never. In a
+healthy bed, eight such weeks a year take over a decade to cost a tenth of the crop, and one radish
+crop a year never does.
+
 ## Planning
 
     plan leek 2 8              pencil in leeks for bed 2, the next time that week 8 comes

@@ -19,6 +19,19 @@ test "a favorite crop brings trouble years later" {
   expect soil.loss_to_pests(:brassica) == 0
 }
 
+test "a crop with only a few growing weeks a year brings trouble slowly, or never" {
+  // A radish is ripe after 4 weeks, and over after 7.
+  (weeks, first_bad_year) = each((4, none), (7, none), (8, some(14)), (10, some(6)))
+  var soil = plain_soil(), bad_years = List<Int>()
+  for year in 1..=100 {
+    for _ in 0..weeks { soil.pass_week(Crop.radish, :mild) }
+    if soil.loss_to_pests(:brassica) >= 10 { bad_years.push(year) }
+    for _ in weeks..52 { soil.pass_week(none, :cold) }
+  }
+
+  expect bad_years.first() == first_bad_year
+}
+
 test "a rotation of four families keeps every pest down" {
   var soil = plain_soil()
   for _ in 0..10 {
