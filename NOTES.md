@@ -1,10 +1,7 @@
 # Notes
 
 ## Open questions
-- What should `plan like` do with the year that I'm still in? It takes any year that `notebook` can
-  show, but the rest of this year's weather is the real future, which rule 11 keeps secret. For now,
-  the weeks that I've had, this one included, take their real weather. The others take the usual
-  weather, and an extra line on the page says so. Refusing that year would keep the rule too.
+None.
 
 ## Rules that must always hold
 1. A pest in my soil multiplies only while a plant of its host family grows in that bed.

@@ -1,5 +1,8 @@
 # Reviews
 
+The owner has since decided all nine points below. Points 1, 2, 3 and 5 are mended, README.md gives
+the limit in point 7, and the others stay as they are.
+
 ## 2027-01-07, of 95407e3 (after `plan like`)
 
 **No bug was found.** All of this was tried on the built game:
