@@ -1,5 +1,4 @@
 // The whole game: what the player may do in a weekend, and what happens in the week that follows.
-import arrays
 import bytes { Bytes }
 import random
 import ./bed { Bed, Waste }
@@ -146,7 +145,7 @@ pub fn Game.ripe_beds_by_risk(self) -> List<BedNumber> {
   }
 
   weather = @weather()
-  savings = arrays.map(@beds, bed => min(bed.at_risk(weather), basket_size))
+  savings = @beds.map(bed => min(bed.at_risk(weather), basket_size))
   @numbers_where(bed => bed.ripe() > 0).sorted_by(number => (-savings[number - 1], number))
 }
 
