@@ -1,13 +1,9 @@
 import random
-import ./helpers { busy_game, busy_weekend }
-
-fn Game.type(edit self, line: Str) -> Text { reply(edit self, commands.parse(line)) }
-
-fn Game.type_all(edit self, lines: Str) -> Text { helpers.typed(edit self, lines) }
+import ./helpers { busy_game, busy_weekend, typed }
 
 test "a list of jobs stops at the first that's refused" {
   var game = Game(1)
-  expect game.type("sow pea 3 1 4") == """
+  expect typed(edit game, "sow pea 3 1 4") == """
     You sow pea in bed 3, to ripen in week 13 (May).
     Bed 1 is in use. Harvest it to the end, or clear it.
     (3 hours left)
@@ -22,21 +18,21 @@ test "a list of jobs stops at the first that's refused" {
 
 test "a harvest by itself picks a basket from each ripe bed" {
   var game = Game(1)
-  for _ in 0..4 { _ = game.type("next") }
-  expect game.type("harvest") == """
+  for _ in 0..4 { _ = typed(edit game, "next") }
+  expect typed(edit game, "harvest") == """
     You pick 20 leek from bed 1, leaving 40.
     You pick 10 broccoli from bed 2, leaving 0.
     (2 hours left)
     """
-  expect game.type("clear 1").starts_with("You clear bed 1, and compost 40 that were ripe.")
-  expect game.type("harvest") == "Nothing is ripe."
+  expect typed(edit game, "clear 1").starts_with("You clear bed 1, and compost 40 that were ripe.")
+  expect typed(edit game, "harvest") == "Nothing is ripe."
 }
 
 test "a harvest by itself goes on to every ripe bed, until the hours run out" {
   var game = Game(1)
-  _ = game.type("sow radish 3 5 8")
-  for _ in 0..4 { _ = game.type("next") }
-  expect game.type("harvest") == """
+  _ = typed(edit game, "sow radish 3 5 8")
+  for _ in 0..4 { _ = typed(edit game, "next") }
+  expect typed(edit game, "harvest") == """
     You pick 20 leek from bed 1, leaving 40.
     You pick 10 broccoli from bed 2, leaving 0.
     You pick 20 radish from bed 3, which is now free.
@@ -48,15 +44,15 @@ test "a harvest by itself goes on to every ripe bed, until the hours run out" {
 
 test "a harvest by itself saves two beds' last radishes before a few heads of broccoli" {
   var game = Game(1)
-  _ = game.type("sow radish 3 4")
-  for _ in 0..6 { _ = game.type("next") }
-  expect game.type("harvest") == """
+  _ = typed(edit game, "sow radish 3 4")
+  for _ in 0..6 { _ = typed(edit game, "next") }
+  expect typed(edit game, "harvest") == """
     You pick 20 radish from bed 3, which is now free.
     You pick 20 radish from bed 4, which is now free.
     The next job would take 1 hour, and you have 0.
     (0 hours left)
     """
-  expect game.type("next").starts_with("""
+  expect typed(edit game, "next").starts_with("""
     Week 7. You ate 14 portions: radishes with butter (7).
       The broccoli in bed 2 needs picking: 10 rotted.\n\n
     """)
@@ -65,15 +61,15 @@ test "a harvest by itself saves two beds' last radishes before a few heads of br
 // In week 30, with beets and carrots that can wait in beds 1 and 2, and tender crops in 5 and 6.
 fn game_before_frost() -> Game {
   var game = Game(1)
-  _ = game.type_all("clear 1 2; next 17; next; sow bean 5; sow zucchini 6")
-  _ = game.type_all("next; sow beet 1; sow carrot 2")
-  while game.week() + 1 < 30 { _ = game.type("next") }
+  _ = typed(edit game, "clear 1 2; next 17; next; sow bean 5; sow zucchini 6")
+  _ = typed(edit game, "next; sow beet 1; sow carrot 2")
+  while game.week() + 1 < 30 { _ = typed(edit game, "next") }
   game
 }
 
 test "a harvest by itself begins with what's at risk, even with time for every bed" {
   var game = game_before_frost()
-  expect game.type("harvest") == """
+  expect typed(edit game, "harvest") == """
     You pick 20 zucchini from bed 6, leaving 19.
     You pick 20 bean from bed 5, leaving 9.
     You pick 20 beet from bed 1, leaving 27.
@@ -83,13 +79,13 @@ test "a harvest by itself begins with what's at risk, even with time for every b
 
 test "a harvest by itself saves what this week's frost would take" {
   var game = game_before_frost()
-  expect game.type_all("harvest; next 4; next 3; next 2; next; harvest") == """
+  expect typed(edit game, "harvest; next 4; next 3; next 2; next; harvest") == """
     You pick 20 bean from bed 5, leaving 7.
     You pick 20 zucchini from bed 6, leaving 16.
     The next job would take 1 hour, and you have 0.
     (0 hours left)
     """
-  expect game.type("next").starts_with("""
+  expect typed(edit game, "next").starts_with("""
     Week 34. You ate 14 portions: buttered beans (7).
       The bean in bed 5 froze to death, with 7 unpicked.
       The zucchini in bed 6 froze to death, with 16 unpicked.\n\n
@@ -98,7 +94,7 @@ test "a harvest by itself saves what this week's frost would take" {
 
 test "beds that are named are picked in that order, whatever is at risk" {
   var game = game_before_frost()
-  expect game.type("harvest 5 1 6") == """
+  expect typed(edit game, "harvest 5 1 6") == """
     You pick 20 bean from bed 5, leaving 9.
     You pick 20 beet from bed 1, leaving 27.
     You pick 20 zucchini from bed 6, leaving 19.
@@ -114,7 +110,7 @@ fn lost_this_week(take game: Game) -> Int {
 }
 
 fn after_picking(take game: Game, number: BedNumber) -> Game {
-  _ = game.type("harvest {number}")
+  _ = typed(edit game, "harvest {number}")
   game
 }
 
@@ -131,18 +127,18 @@ test "a harvest by itself loses the least that any choice of beds could, and goe
   var game = Game(seed), rng = random.new(seed)
   for _ in 0..52 {
     for _ in 0..8 {
-      _ = game.type("sow {crops.Crop.all[rng.below(17)].name} {rng.between(1, 8)}")
+      _ = typed(edit game, "sow {crops.Crop.all[rng.below(17)].name} {rng.between(1, 8)}")
     }
 
-    _ = game.type("harvest {rng.between(1, 8)}")
+    _ = typed(edit game, "harvest {rng.between(1, 8)}")
     ripe = game.numbers_where(bed => bed.ripe() > 0)
     if not ripe.is_empty() {
       var alone = copy game, named = copy game
-      text = alone.type("harvest")
+      text = typed(edit alone, "harvest")
       expect lost_this_week(alone) == least_loss(game, ripe)
 
       order = ripe.sorted_by(number => (lost_this_week(after_picking(game, number)), number))
-      expect text == named.type("harvest {order.map(number => "{number}").join(" ")}")
+      expect text == typed(edit named, "harvest {order.map(number => "{number}").join(" ")}")
       expect alone == named
     }
 
@@ -152,17 +148,17 @@ test "a harvest by itself loses the least that any choice of beds could, and goe
 
 test "help is promised with the gift that earns it, and then it comes" {
   var game = Game(1)
-  _ = game.type("harvest 1")
-  expect game.type("give leek 14").starts_with("You give away 14 leek.\n")
-  expect game.type("give leek 1").starts_with("You give away 1 leek. A neighbor will help")
-  expect game.type("next").contains("with a neighbor's help")
+  _ = typed(edit game, "harvest 1")
+  expect typed(edit game, "give leek 14").starts_with("You give away 14 leek.\n")
+  expect typed(edit game, "give leek 1").starts_with("You give away 1 leek. A neighbor will help")
+  expect typed(edit game, "next").contains("with a neighbor's help")
 }
 
 test "the week's report says what spoiled" {
   var game = Game(1)
-  _ = game.type("harvest 1 1 1")
-  for _ in 0..2 { expect not game.type("next").contains("Spoiled") }
-  expect game.type("next").contains("\n  Spoiled and composted: 18 leek.\n")
+  _ = typed(edit game, "harvest 1 1 1")
+  for _ in 0..2 { expect not typed(edit game, "next").contains("Spoiled") }
+  expect typed(edit game, "next").contains("\n  Spoiled and composted: 18 leek.\n")
 }
 
 test "sowing says so if this week's frost will kill the crop" {
@@ -170,29 +166,31 @@ test "sowing says so if this week's frost will kill the crop" {
   var seed: u32 = 0
   while (weather.forecast(seed, 7) == :frost) != is_frosty { seed += 1 }
   var game = Game(seed)
-  for _ in 0..7 { _ = game.type("next") }
-  expect game.type("sow potato 3").contains("kill it.") == is_frosty
-  expect game.type("next").contains("The potato in bed 3 froze to death.") == is_frosty
+  for _ in 0..7 { _ = typed(edit game, "next") }
+  expect typed(edit game, "sow potato 3").contains("kill it.") == is_frosty
+  expect typed(edit game, "next").contains("The potato in bed 3 froze to death.") == is_frosty
 }
 
 test "radishes go from seed to pickle, neighbor and table" {
   var game = Game(1)
-  _ = game.type("sow radish 3")
-  for _ in 0..4 { _ = game.type("next") }
-  expect game.type("harvest 3").starts_with("You pick 20 radish from bed 3, which is now free.")
-  expect game.type("give radish 15").starts_with("You give away 15 radish. A neighbor will help")
-  expect game.type("preserve radish")
+  _ = typed(edit game, "sow radish 3")
+  for _ in 0..4 { _ = typed(edit game, "next") }
+  expect typed(edit game, "harvest 3")
+    .starts_with("You pick 20 radish from bed 3, which is now free.")
+  expect typed(edit game, "give radish 15")
+    .starts_with("You give away 15 radish. A neighbor will help")
+  expect typed(edit game, "preserve radish")
     .starts_with("You put up 5 portions of pickled radish, good for 26 weeks.")
-  expect game.type("give radish").starts_with("There's no fresh radish in the larder.")
-  text = game.type("next")
+  expect typed(edit game, "give radish").starts_with("There's no fresh radish in the larder.")
+  text = typed(edit game, "next")
   expect text.starts_with("Week 5. You ate only 5 portions: pickled radishes on rice (3).")
   expect text.contains("with a neighbor's help")
 }
 
 test "several weeks pass only until something needs the player" {
   var game = Game(1)
-  _ = game.type("harvest 1")
-  _ = game.type("next 9223372036854775807")
+  _ = typed(edit game, "harvest 1")
+  _ = typed(edit game, "next 9223372036854775807")
   expect game.week() == 2
 }
 
@@ -201,14 +199,14 @@ test "several weeks are the same as single ones, up to the first with news, a wa
   for week in 0..104 by 3 {
     var game = busy_game(1, week), stepped = copy game, reasons = List<Text>()
     for _ in 0..4 {
-      lines = stepped.type("next").lines().map(line => Text(line))
+      lines = typed(edit stepped, "next").lines().map(line => Text(line))
       if lines.any(line => line.starts_with("  The ")) { reasons.push("news") }
       if lines.any(line => line.starts_with("! ")) { reasons.push("warning") }
       if stepped.week() % 52 == 0 { reasons.push("year") }
       if not reasons.is_empty() { break }
     }
 
-    _ = game.type("next 4")
+    _ = typed(edit game, "next 4")
     expect game == stepped
     stops.add(reasons.join(" and "))
   }
@@ -220,7 +218,7 @@ test "several weeks are the same as single ones, up to the first with news, a wa
 // In week 5, with two weeks of leeks in the larder and the first broccoli ripe in bed 2.
 fn game_with_broccoli() -> Game {
   var game = Game(1)
-  _ = game.type_all("next 4; next 3; next 2; next; harvest 1 1; clear 1")
+  _ = typed(edit game, "next 4; next 3; next 2; next; harvest 1 1; clear 1")
   game
 }
 
@@ -228,29 +226,29 @@ const broccoli_warning = "\n! The broccoli in bed 2 needs picking: 10 will rot t
 
 test "several weeks stop before fruit rots, and picking saves it" {
   var game = game_with_broccoli()
-  expect game.type("next 9").ends_with(broccoli_warning) and game.week() == 6
-  _ = game.type("harvest 2")
-  expect not game.type("look").contains("\n! ")
-  expect not game.type("next").contains("needs picking")
+  expect typed(edit game, "next 9").ends_with(broccoli_warning) and game.week() == 6
+  _ = typed(edit game, "harvest 2")
+  expect not typed(edit game, "look").contains("\n! ")
+  expect not typed(edit game, "next").contains("needs picking")
 }
 
 test "rot is announced with no hours left, and a week still passes" {
   var game = game_with_broccoli()
-  _ = game.type("next 9")
-  expect game.type("weed 3 4").ends_with("(0 hours left)")
-  expect game.type("look").ends_with(broccoli_warning)
-  expect game.type("next 9").contains("The broccoli in bed 2 needs picking: 10 rotted.")
+  _ = typed(edit game, "next 9")
+  expect typed(edit game, "weed 3 4").ends_with("(0 hours left)")
+  expect typed(edit game, "look").ends_with(broccoli_warning)
+  expect typed(edit game, "next 9").contains("The broccoli in bed 2 needs picking: 10 rotted.")
   expect game.week() == 7
 }
 
 test "each plant's warning has its own number, between those about the table and the weeds" {
   var game = Game(1)
-  _ = game.type_all("clear 1 2; next 12; sow zucchini 3; sow bean 4")
-  expect game.type_all("next 9; next 5; next 4; next 3; next 2; next")
+  _ = typed(edit game, "clear 1 2; next 12; sow zucchini 3; sow bean 4")
+  expect typed(edit game, "next 9; next 5; next 4; next 3; next 2; next")
     .ends_with("! The zucchini in bed 3 needs picking: 14 will rot this week.")
-  expect game.type_all("harvest 3; next")
+  expect typed(edit game, "harvest 3; next")
     .contains("! The zucchini in bed 3 needs picking: 7 will rot this week.")
-  text = game.type("next")
+  text = typed(edit game, "next")
   expect text.contains("The zucchini in bed 3 needs picking: 7 rotted.") and text.ends_with("""
     ! The table will be bare this week unless you harvest something.
     ! The zucchini in bed 3 needs picking: 13 will rot this week.
@@ -272,16 +270,16 @@ fn Game.rotted_in(self, number: BedNumber) -> Int {
 test "no ripe food is lost without a warning on a page that was shown, and its number comes true" (
   seed: u32,
 ) {
-  var game = Game(seed), rng = random.new(seed), page = game.type("look")
+  var game = Game(seed), rng = random.new(seed), page = typed(edit game, "look")
   while game.week() < 2 * 52 {
     on_arrival = copy page
     if rng.below(4) == 0 {
       busy_weekend(edit game, edit rng)
-      page = game.type("look")
+      page = typed(edit game, "look")
     }
 
     before = copy game
-    next_page = game.type("next 9")
+    next_page = typed(edit game, "next 9")
     expect game.unpicked[before.unpicked.size..].all(loss => loss.week == before.week())
     for number in 1..=8 {
       lost = game.rotted_in(number) - before.rotted_in(number)
@@ -302,9 +300,9 @@ test "no ripe food is lost without a warning on a page that was shown, and its n
 
 test "each piece of news names its bed, in the week that it happens" {
   var game = Game(1), news = List<Text>()
-  _ = game.type("sow spinach 3")
+  _ = typed(edit game, "sow spinach 3")
   for _ in 0..12 {
-    for line in game.type("next").lines() {
+    for line in typed(edit game, "next").lines() {
       if line.starts_with("  The ") { news.push("{game.week()}: {line.trim()}") }
     }
   }
@@ -324,14 +322,14 @@ test "each piece of news names its bed, in the week that it happens" {
 
 test "the notebook opens when the year ends" {
   var game = Game(1), text = ""
-  while game.week() < 52 { text = game.type("next 100") }
+  while game.week() < 52 { text = typed(edit game, "next 100") }
   expect game.week() == 52 and text.contains("The table was bare for 52 of 52 weeks")
-  expect game.type("notebook 3") == "Year 3 hasn't begun."
+  expect typed(edit game, "notebook 3") == "Year 3 hasn't begun."
 }
 
-test "every command is answered in lines that fit a terminal" (seed: u32, typed: List<Command>) {
+test "every command is answered in lines that fit a terminal" (seed: u32, moves: List<Command>) {
   var game = Game(seed)
-  for command in typed {
+  for command in moves {
     text = reply(edit game, command)
     expect not text.is_blank() and text.lines().all(line => line.size <= 80)
   }
@@ -343,8 +341,8 @@ test "the pages fit a terminal in every week of a generous player's twelve years
   for week in 0..12 * 52 {
     busy_weekend(edit game, edit rng)
     gift = "give {game.larder.stored.last()?.crop.name else "leek"} 15"
-    for typed in ["larder", gift, "soil", "look {week % 8 + 1}", "next"] {
-      expect game.type(typed).lines().filter(line => line.size > 80) == []
+    for command in ["larder", gift, "soil", "look {week % 8 + 1}", "next"] {
+      expect typed(edit game, command).lines().filter(line => line.size > 80) == []
     }
   }
 }
@@ -352,23 +350,24 @@ test "the pages fit a terminal in every week of a generous player's twelve years
 test "the garden, the survey and a bed's page all show what years of one crop have done" {
   var game = Game(1)
   for week in 0..3 * 52 {
-    if week % 52 == 12 { _ = game.type("sow carrot 3") + game.type("sow cabbage 4") }
-    _ = game.type("next")
+    if week % 52 == 12 { _ = typed(edit game, "sow carrot 3; sow cabbage 4") }
+    _ = typed(edit game, "next")
   }
 
-  expect game.type("look").contains("60%  low K, root fly\n")
-  expect game.type("look").contains("81%  low N\n")
-  expect game.type("soil").starts_with("""
+  expect typed(edit game, "look").contains("60%  low K, root fly\n")
+  expect typed(edit game, "look").contains("81%  low N\n")
+  expect typed(edit game, "soil").starts_with("""
     Bed                      1    2    3   4    5    6    7    8
     Nitrogen (N)            64   59   48  21   55   76   74   74
     Potash (K)              76   65   30  46   65   54   49   74
     Weed seeds             100  100   39  83  100  100  100  100
     clubroot (brassica)     0%   1%   0%  9%   0%   0%   0%   0%
     """)
-  expect game.type("look 3").starts_with("""
+  expect typed(edit game, "look 3").starts_with("""
     Bed 3: empty.
     Nitrogen 48, potash 30, weed seeds 39. Weeds cover 60%.
     Pests: root fly 63%.
     """)
-  expect game.type("look 4").contains("\nPests: clubroot 9%.\n- cabbage (sown year 1, week 13)")
+  expect typed(edit game, "look 4")
+    .contains("\nPests: clubroot 9%.\n- cabbage (sown year 1, week 13)")
 }
