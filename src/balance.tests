@@ -2,6 +2,7 @@
 import ./calendar
 import ./crops { Crop, fresh_weeks, habit }
 import ./game { BedNumber, Game, Job }
+import ./helpers { wait }
 import ./larder { appetite }
 import ./notebook
 import ./weather { kills }
@@ -86,7 +87,7 @@ fn Gardener.play(self, seed: u32, years: Int) -> Game {
       _ = game.work(job)
     }
 
-    _ = game.end_week()
+    wait(edit game, 1)
   }
 
   game

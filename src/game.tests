@@ -1,4 +1,4 @@
-import ./helpers { busy_game, planned_game, typed }
+import ./helpers { busy_game, planned_game, typed, wait, wait_until }
 
 // Its first three weeks are mild, so each has four hours.
 fn mild_game() -> Game {
@@ -19,8 +19,7 @@ test "a weekend's hours run out, and don't carry over" {
   var game = mild_game()
   for number in 3..=6 { _ = game.work(:sow(number, :pea)) }
   expect game.work(:sow(7, :pea)) fails :no_time(1)
-  _ = game.end_week()
-  _ = game.end_week()
+  wait(edit game, 2)
   expect game.hours_left == 4
 }
 
@@ -45,9 +44,9 @@ test "a generous gift earns an hour of help the next weekend" {
   var game = mild_game()
   _ = game.work(:harvest(1))
   expect game.work(:give(:leek, count)) == count
-  _ = game.end_week()
+  wait(edit game, 1)
   expect game.hours_left == if count == 15 { 5 } else { 4 }
-  _ = game.end_week()
+  wait(edit game, 1)
   expect game.hours_left == 4
 }
 
@@ -62,7 +61,7 @@ test "the weather is the seed's forecast, in every year" {
   var game = Game(1)
   for week in 0..3 * 52 {
     expect game.weather() == forecast(1, week)
-    _ = game.end_week()
+    wait(edit game, 1)
   }
 }
 
@@ -77,7 +76,7 @@ test "giving all that's fresh leaves the preserves, even those that will spoil s
   var game = mild_game()
   game.larder.add(:carrot, 300)
   _ = game.larder.preserve(:carrot, 300)
-  for _ in 0..18 { _ = game.end_week() }
+  wait(edit game, 18)
   game.larder.add(:carrot, 20)
   expect game.work(:give(:carrot, none)) == 20
   expect game.fresh_portions(:carrot) == 0 and game.larder.stored.size == 48
@@ -86,7 +85,7 @@ test "giving all that's fresh leaves the preserves, even those that will spoil s
 test "an overgrown bed takes two hours to sow" {
   var game = mild_game()
   expect game.hours_for(:sow(3, :radish)) == 1
-  for _ in 0..30 { _ = game.end_week() }
+  wait(edit game, 30)
   expect game.hours_for(:sow(3, :radish)) == 2
 }
 
@@ -99,7 +98,7 @@ test "weeding and sowing take two hours from the week that the cover reaches 60%
       covers.add(cover)
       hours = if cover < 60 { 1 } else { 2 }
       expect game.hours_for(:weed(3)) == hours and game.hours_for(:sow(3, :radish)) == hours
-      _ = game.end_week()
+      wait(edit game, 1)
     }
   }
 
@@ -108,7 +107,7 @@ test "weeding and sowing take two hours from the week that the cover reaches 60%
 
 test "a job of two hours can't be begun in the weekend's last" {
   var game = mild_game()
-  for _ in 0..30 { _ = game.end_week() }
+  wait(edit game, 30)
   game.hours_left = 3
   _ = game.work(:weed(3))
   expect game.work(:weed(4)) fails :no_time(2)
@@ -156,7 +155,7 @@ test "whatever the player does, every portion that ripened is accounted for" (
   for move in moves {
     match move {
       :work(job) => _ = game.work(job) catch _ { 0 }
-      :wait(weeks) => for _ in 0..weeks % 16 { _ = game.end_week() }
+      :wait(weeks) => wait(edit game, weeks % 16)
     }
   }
 
@@ -172,11 +171,11 @@ test "the same goes for years of busy weekends" {
 test "even the eighth year of neglected potatoes has something to pick when it's called ripe" {
   var game = Game(0)
   for year in 0..8 {
-    while game.week() < year * 52 + if year < 7 { 13 } else { 7 } { _ = game.end_week() }
+    wait_until(edit game, year * 52 + if year < 7 { 13 } else { 7 })
     _ = game.work(:sow(3, :potato))
   }
 
-  for _ in 0..16 { _ = game.end_week() }
+  wait(edit game, 16)
   expect game.end_week().news == [(3, :first_ripe(:potato))]
   expect game.work(:harvest(3)) == 1 and game.bed(3).planting is none
 }
@@ -202,7 +201,7 @@ test "each year's record has just the weather that the player has had in it" (se
   for _ in 0..=2 * 52 {
     seen.push(game.weather())
     for index, weeks in seen.chunks(52) { expect game.weather_record(index + 1).weeks == weeks }
-    _ = game.end_week()
+    wait(edit game, 1)
   }
 }
 

@@ -1,4 +1,5 @@
 import random
+import ./calendar { Week }
 import ./commands
 import ./crops { Crop }
 import ./game { BedNumber, Game, Job }
@@ -10,6 +11,13 @@ pub fn typed(edit game: Game, lines: Str) -> Text {
   for line in lines.split(';') { text = session.reply(edit game, commands.parse(line)) }
   text
 }
+
+// Lets weeks pass with no work done, whatever the news or the warnings.
+pub fn wait(edit game: Game, weeks: Int) {
+  for _ in 0..weeks { _ = game.end_week() }
+}
+
+pub fn wait_until(edit game: Game, week: Week) { wait(edit game, week - game.week()) }
 
 // Most random jobs are refused, so this player keeps trying until the hours are gone.
 pub fn busy_weekend(edit game: Game, edit rng: random.Rng) {
@@ -34,7 +42,7 @@ pub fn busy_game(seed: u32, weeks: Int) -> Game {
   var game = Game(seed), rng = random.new(seed)
   for _ in 0..weeks {
     busy_weekend(edit game, edit rng)
-    _ = game.end_week()
+    wait(edit game, 1)
   }
 
   game

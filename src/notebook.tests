@@ -1,22 +1,18 @@
 import random
-import ./helpers { busy_game }
-
-fn Game.wait_until(edit self, week: Int) {
-  while @week() < week { _ = @end_week() }
-}
+import ./helpers { busy_game, wait, wait_until }
 
 // A year of leeks, and then onions that last into the next.
 fn sample_game() -> Game {
   var game = Game(1)
   for _ in 0..3 { _ = game.work(:harvest(1)) }
   _ = game.work(:give(:leek, 5))
-  game.wait_until(9)
+  wait_until(edit game, 9)
   _ = game.work(:sow(3, :parsnip))
-  game.wait_until(50)
+  wait_until(edit game, 50)
   _ = game.work(:harvest(3))
-  game.wait_until(51)
+  wait_until(edit game, 51)
   _ = game.work(:harvest(3))
-  game.wait_until(54)
+  wait_until(edit game, 54)
   game
 }
 
@@ -99,7 +95,7 @@ test "a glut begins at fifteen portions" {
 test "a bed's entry names the three years before, latest first" {
   var game = Game(1)
   for index, crop in [Crop.radish, :onion, :pea, :spinach, :radish] {
-    game.wait_until(index * 52)
+    wait_until(edit game, index * 52)
     _ = game.work(:sow(3, crop))
   }
 
@@ -113,16 +109,16 @@ test "a crop belongs to the years in which it stood, to the week" {
   // A leek lives for 42 weeks.
   sown = each(10, 11)
   var game = Game(1)
-  game.wait_until(sown)
+  wait_until(edit game, sown)
   _ = game.work(:sow(3, :leek))
-  game.wait_until(60)
+  wait_until(edit game, 60)
   leek = game.bed(3).history[0].planting
   expect grew_in(leek, 1) and grew_in(leek, 2) == (sown == 11)
 }
 
 test "a crop that stood through a winter is remembered for three years after it ended" {
   var game = Game(1)
-  game.wait_until(3 * 52)
+  wait_until(edit game, 3 * 52)
   expect bed_history(2, game.bed(2), 4) == ["Bed 2  fallow", "       before that: broccoli"]
 }
 
@@ -140,7 +136,7 @@ test "a bed's entry names just the crops that were seen in it, that year and in 
       seen.get_or_insert((index, planting.sown, planting.crop), []).push(week / 52 + 1)
     }
 
-    _ = game.end_week()
+    wait(edit game, 1)
   }
 
   for year in 1..=8 {

@@ -1,7 +1,7 @@
 import random
 import ./almanac
 import ./bed { Bed }
-import ./helpers { planned_game, typed }
+import ./helpers { planned_game, typed, wait }
 
 fn plan_after(seed: u32, lines: Str) -> Text {
   var game = Game(seed)
@@ -231,7 +231,7 @@ fn advice_on(shown: Str) -> Text? {
 test "favas aren't suggested in the weather of a year whose deep freeze would kill them" {
   var game = Game(1)
   _ = typed(edit game, "clear 1 2")
-  for _ in 0..52 + 30 { _ = game.end_week() }
+  wait(edit game, 52 + 30)
   expect advice_on(typed(edit game, "plan radish 3 1; plan"))
     == "To fill week 7, try: radish in weeks 1-3, fava in week 31, spinach in week 1."
   expect advice_on(typed(edit game, "plan like 1"))
@@ -355,7 +355,7 @@ test "room and time are never blamed for the only entry in an empty garden" (see
   var game = Game(seed)
   _ = typed(edit game, "clear 1 2")
   for week in 1..=12 {
-    _ = game.end_week()
+    wait(edit game, 1)
     for crop in [Crop.radish, :potato, :tomato] {
       var planned = copy game
       shown = typed(edit planned, "plan {crop.name} 3 {week}; plan like 1")
@@ -453,7 +453,7 @@ test "the same goes for the weather of each year that has begun" (seed: u32, wee
 fn penciled_in_year(year: Int) -> Game {
   var game = Game(8)
   _ = typed(edit game, "clear 1 2")
-  for _ in 0..(year - 1) * 52 { _ = game.end_week() }
+  wait(edit game, (year - 1) * 52)
   _ = typed(edit game, "plan tomato 1 10; plan broccoli 2 14; plan potato 3 12; plan leek 4 12")
   game
 }
@@ -494,7 +494,7 @@ test "last year's late frost kills the tomatoes that usual weather spares" {
 
 test "a year that hasn't begun gets the notebook's reply" {
   var game = Game(8)
-  for _ in 0..each(0, 51) { _ = game.end_week() }
+  wait(edit game, each(0, 51))
   year = each(2, 4, Int.max_value())
   expect typed(edit game, "{each("plan like", "notebook")} {year}") == "Year {year} hasn't begun."
 }
@@ -509,7 +509,7 @@ test "a year that isn't over has usual weather for the weeks to come, and the pa
   expected[12] = "{supposes}\n{stands_in} weeks 2-52."
   expect typed(edit game, "plan like 2") == expected.join("\n")
 
-  for _ in 0..50 { _ = game.end_week() }
+  wait(edit game, 50)
   expect typed(edit game, "plan like 2").contains("\n{supposes}\n{stands_in} week 52.\n\n")
   expect typed(edit game, "next; plan like 2").contains("\n{supposes}\n\n")
 }

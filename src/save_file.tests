@@ -1,4 +1,4 @@
-import ./helpers { typed }
+import ./helpers { typed, wait }
 import ./views
 
 // Seed 1 in its sixth week, with two flushes of broccoli ripe in bed 2.
@@ -8,7 +8,7 @@ test "a game that was saved before plants recorded their flushes goes on, and no
   var game = decode(first_layout) else panic("it's a sound file")
   expect game.week() == 5 and game.bed(2).ripe() == 20
   held = List.filled_by(4, _ => {
-    _ = game.end_week()
+    wait(edit game, 1)
     game.bed(2).ripe()
   })
 

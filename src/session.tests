@@ -1,5 +1,5 @@
 import random
-import ./helpers { busy_game, busy_weekend, typed }
+import ./helpers { busy_game, busy_weekend, typed, wait, wait_until }
 
 test "a list of jobs stops at the first that's refused" {
   var game = Game(1)
@@ -18,7 +18,7 @@ test "a list of jobs stops at the first that's refused" {
 
 test "a harvest by itself picks a basket from each ripe bed" {
   var game = Game(1)
-  for _ in 0..4 { _ = typed(edit game, "next") }
+  wait(edit game, 4)
   expect typed(edit game, "harvest") == """
     You pick 20 leek from bed 1, leaving 40.
     You pick 10 broccoli from bed 2, leaving 0.
@@ -31,7 +31,7 @@ test "a harvest by itself picks a basket from each ripe bed" {
 test "a harvest by itself goes on to every ripe bed, until the hours run out" {
   var game = Game(1)
   _ = typed(edit game, "sow radish 3 5 8")
-  for _ in 0..4 { _ = typed(edit game, "next") }
+  wait(edit game, 4)
   expect typed(edit game, "harvest") == """
     You pick 20 leek from bed 1, leaving 40.
     You pick 10 broccoli from bed 2, leaving 0.
@@ -45,7 +45,7 @@ test "a harvest by itself goes on to every ripe bed, until the hours run out" {
 test "a harvest by itself saves two beds' last radishes before a few heads of broccoli" {
   var game = Game(1)
   _ = typed(edit game, "sow radish 3 4")
-  for _ in 0..6 { _ = typed(edit game, "next") }
+  wait(edit game, 6)
   expect typed(edit game, "harvest") == """
     You pick 20 radish from bed 3, which is now free.
     You pick 20 radish from bed 4, which is now free.
@@ -63,7 +63,7 @@ fn game_before_frost() -> Game {
   var game = Game(1)
   _ = typed(edit game, "clear 1 2; next 17; next; sow bean 5; sow zucchini 6")
   _ = typed(edit game, "next; sow beet 1; sow carrot 2")
-  while game.week() + 1 < 30 { _ = typed(edit game, "next") }
+  wait_until(edit game, 29)
   game
 }
 
@@ -105,7 +105,7 @@ test "beds that are named are picked in that order, whatever is at risk" {
 // The ripe portions that the beds lose if the week passes now.
 fn lost_this_week(take game: Game) -> Int {
   recorded = game.unpicked.size
-  _ = game.end_week()
+  wait(edit game, 1)
   game.unpicked[recorded..].sum(loss => loss.portions)
 }
 
@@ -142,7 +142,7 @@ test "a harvest by itself loses the least that any choice of beds could, and goe
       expect alone == named
     }
 
-    _ = game.end_week()
+    wait(edit game, 1)
   }
 }
 
@@ -166,7 +166,7 @@ test "sowing says so if this week's frost will kill the crop" {
   var seed: u32 = 0
   while (weather.forecast(seed, 7) == :frost) != is_frosty { seed += 1 }
   var game = Game(seed)
-  for _ in 0..7 { _ = typed(edit game, "next") }
+  wait(edit game, 7)
   expect typed(edit game, "sow potato 3").contains("kill it.") == is_frosty
   expect typed(edit game, "next").contains("The potato in bed 3 froze to death.") == is_frosty
 }
@@ -174,7 +174,7 @@ test "sowing says so if this week's frost will kill the crop" {
 test "radishes go from seed to pickle, neighbor and table" {
   var game = Game(1)
   _ = typed(edit game, "sow radish 3")
-  for _ in 0..4 { _ = typed(edit game, "next") }
+  wait(edit game, 4)
   expect typed(edit game, "harvest 3")
     .starts_with("You pick 20 radish from bed 3, which is now free.")
   expect typed(edit game, "give radish 15")

@@ -1,9 +1,5 @@
 import random
-import ./helpers { busy_weekend }
-
-fn Game.wait(edit self, count: Int) {
-  for _ in 0..count { _ = @end_week() }
-}
+import ./helpers { busy_weekend, wait }
 
 test "the first weekend" {
   expect garden(Game(1)) == """
@@ -29,7 +25,7 @@ test "the heading gives the weather that the week will have, and the hours that 
     _ = game.work(:weed(3)) catch _ { 0 }
     title = weather.forecast(1, week).title
     expect garden(game).starts_with("== {date(week)}: {title}, {hours(game.hours_left)} to work ==")
-    game.wait(1)
+    wait(edit game, 1)
   }
 }
 
@@ -37,7 +33,7 @@ test "the larder shows what will spoil, and so does a warning" {
   var game = Game(1)
   for _ in 0..3 { _ = game.work(:harvest(1)) }
   expect warnings(game).is_empty()
-  game.wait(2)
+  wait(edit game, 2)
   expect warnings(game) == ["More than you can eat will spoil: 18 leek."]
   expect larder_page(game) == """
     Food  Portions  Good for
@@ -49,9 +45,9 @@ test "the larder shows what will spoil, and so does a warning" {
 
 test "a crop's last weekend is announced" {
   var game = Game(1)
-  game.wait(4)
+  wait(edit game, 4)
   expect warnings(game).has("It's the last weekend to pick the leek in bed 1.")
-  game.wait(1)
+  wait(edit game, 1)
   expect bed_page(1, game.bed(1)).ends_with("- leek (inherited): 0 picked; 60 rotted")
 }
 
@@ -59,12 +55,12 @@ test "a killing frost is announced in time to pick" {
   var seed: u32 = 0
   while weather.forecast(seed, 30) != :frost { seed += 1 }
   var game = Game(seed)
-  game.wait(17)
+  wait(edit game, 17)
   _ = game.work(:sow(3, :zucchini))
-  game.wait(13)
+  wait(edit game, 13)
   expect warnings(game).has("This week's frost will kill the zucchini in bed 3.")
   expect game.work(:harvest(3)) > 0
-  game.wait(1)
+  wait(edit game, 1)
   expect game.bed(3).history[0].ending == :frozen
 }
 
@@ -76,7 +72,7 @@ test "fruit that's about to rot is announced, but not once the plant has stopped
   var game = Game(1), announced = List<Text>()
   for week in 1..=12 {
     for warning in warnings_about(game, "broccoli") { announced.push("{week}: {warning}") }
-    game.wait(1)
+    wait(edit game, 1)
   }
 
   expect announced == [
@@ -89,13 +85,13 @@ test "fruit that's about to rot is announced, but not once the plant has stopped
 
 test "a killing frost is the only warning about a plant whose fruit would have rotted" {
   var game = Game(1)
-  game.wait(17)
+  wait(edit game, 17)
   _ = game.work(:sow(3, :zucchini))
-  game.wait(9)
+  wait(edit game, 9)
   for lost in [14, 14, 13, 13, 13, 12, 12] {
     expect warnings_about(game, "zucchini")
       == ["The zucchini in bed 3 needs picking: {lost} will rot this week."]
-    game.wait(1)
+    wait(edit game, 1)
   }
 
   expect game.bed(3).planting?.about_to_rot() == 12
@@ -104,13 +100,13 @@ test "a killing frost is the only warning about a plant whose fruit would have r
 
 test "the three kinds of warning about crops are listed together, in the order of the beds" {
   var game = Game(1)
-  game.wait(17)
+  wait(edit game, 17)
   _ = game.work(:sow(4, :zucchini))
-  game.wait(8)
+  wait(edit game, 8)
   for number in [3, 6] { _ = game.work(:sow(number, :spinach)) }
-  game.wait(2)
+  wait(edit game, 2)
   _ = game.work(:sow(5, :radish))
-  game.wait(6)
+  wait(edit game, 6)
   expect warnings(game) == [
     "The table will be bare this week unless you harvest something.",
     "The spinach in bed 3 needs picking: 8 will rot this week.",
@@ -124,7 +120,7 @@ test "weeds never set seed without a warning" {
   var game = Game(u32(each(0..20))), was_warned = false
   while game.bed(3).soil.weed_cover < seeding_cover {
     was_warned = warnings(game).any(warning => warning.starts_with("Weeds") and warning.has('3'))
-    game.wait(1)
+    wait(edit game, 1)
   }
 
   expect was_warned
@@ -138,9 +134,9 @@ test "the soil survey has a row for each pest" {
 fn spring_game() -> Game {
   var game = Game(1)
   _ = game.work(:sow(4, :pea))
-  game.wait(6)
+  wait(edit game, 6)
   for number in [3, 5] { _ = game.work(:sow(number, :spinach)) }
-  game.wait(6)
+  wait(edit game, 6)
   game
 }
 
@@ -177,12 +173,12 @@ test "the family eats from the top of the larder's list, whatever was picked, pu
 
 test "the heading fits a terminal when a neighbor helps in September of the tenth year" {
   var game = Game(1)
-  game.wait(9 * 52 + 23)
+  wait(edit game, 9 * 52 + 23)
   _ = game.work(:sow(3, :radish))
-  game.wait(4)
+  wait(edit game, 4)
   _ = game.work(:harvest(3))
   _ = game.work(:give(:radish, none))
-  game.wait(1)
+  wait(edit game, 1)
   expect garden(game).contains("with a neighbor's help")
   expect garden(game).lines().all(line => line.size <= 80)
 }
