@@ -1,10 +1,8 @@
-import ./helpers { busy_game, planned_game, typed, wait, wait_until }
+import ./helpers { all_plantings, busy_game, planned_game, seed_where, typed, wait, wait_until }
 
 // Its first three weeks are mild, so each has four hours.
 fn mild_game() -> Game {
-  var seed: u32 = 0
-  while [0, 1, 2].any(week => forecast(seed, week) != :mild) { seed += 1 }
-  Game(seed)
+  Game(seed_where(seed => [0, 1, 2].all(week => forecast(seed, week) == :mild)))
 }
 
 test "the last gardener left leeks, which feed nobody until they're picked" {
@@ -135,8 +133,7 @@ type Move = work(Job) | wait(weeks: u8)
 
 // Counts the same portions twice: by the beds' own records, and by where they ended up.
 fn expect_all_accounted_for(game: Game) {
-  plantings = game.beds.flat_map(bed => bed.history.map(past => past.planting))
-    + game.beds.filter_map(bed => bed.planting)
+  plantings = all_plantings(game)
   pages = game.larder.past + [game.larder.this_week]
   held = game.larder.stored + pages.flat_map(page => page.eaten + page.given + page.spoiled)
   for crop in Crop.all {
@@ -191,8 +188,7 @@ test "the plan is the same whatever weather the later weeks will really have" (
   weeks: u8,
 ) {
   var game = planned_game(seed, weeks), other = copy game
-  other.seed +%= 1
-  while other.weather() != game.weather() { other.seed +%= 1 }
+  other.seed = seed_where(twin => forecast(twin, game.week()) == game.weather(), from: seed +% 1)
   expect typed(edit other, "plan") == typed(edit game, "plan")
 }
 
@@ -208,10 +204,9 @@ test "each year's record has just the weather that the player has had in it" (se
 test "so is a plan like this very year, in two games whose weather has been the same so far" {
   var game = planned_game(u32(each(0..8)), each(0, 3, 7)), other = copy game
   so_far = List.filled_by(game.week() + 1, week => week)
-  other.seed += 1
-  while so_far.any(week => forecast(other.seed, week) != forecast(game.seed, week)) {
-    other.seed += 1
-  }
-
+  other.seed = seed_where(
+    twin => so_far.all(week => forecast(twin, week) == forecast(game.seed, week)),
+    from: game.seed + 1,
+  )
   expect typed(edit other, "plan like 1") == typed(edit game, "plan like 1")
 }

@@ -1,8 +1,10 @@
 import random
+import ./bed { Planting }
 import ./calendar { Week }
 import ./commands
 import ./crops { Crop }
 import ./game { BedNumber, Game, Job }
+import ./larder { Page, Portion }
 import ./session
 
 // Types the lines that semicolons divide, and returns the reply to the last.
@@ -18,6 +20,24 @@ pub fn wait(edit game: Game, weeks: Int) {
 }
 
 pub fn wait_until(edit game: Game, week: Week) { wait(edit game, week - game.week()) }
+
+// The first seed that's wanted, counting from `from` and going round after the last.
+pub fn seed_where(is_wanted: fn(u32) -> Bool, from: u32 = 0) -> u32 {
+  var seed = from
+  while not is_wanted(seed) { seed +%= 1 }
+  seed
+}
+
+// Every crop that the garden has had, whether it has ended or still stands.
+pub fn all_plantings(game: Game) -> List<Planting> {
+  game.beds.flat_map(bed => bed.history.map(past => past.planting))
+    + game.beds.filter_map(bed => bed.planting)
+}
+
+// The larder's record of a week in which the family ate one portion, or nothing.
+pub fn week_of_meals(is_bare: Bool) -> Page {
+  if is_bare { Page {} } else { Page { eaten: [Portion { crop: :leek, good_through: 0 }] } }
+}
 
 // Most random jobs are refused, so this player keeps trying until the hours are gone.
 pub fn busy_weekend(edit game: Game, edit rng: random.Rng) {

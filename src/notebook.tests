@@ -1,5 +1,5 @@
 import random
-import ./helpers { busy_game, wait, wait_until }
+import ./helpers { all_plantings, busy_game, wait, wait_until, week_of_meals }
 
 // A year of leeks, and then onions that last into the next.
 fn sample_game() -> Game {
@@ -63,16 +63,14 @@ test "this weekend's work is already in the notebook" {
 }
 
 test "the gaps are exactly the runs of bare weeks" (is_bare: List<Bool>) {
-  fed = Page { eaten: [larder.Portion { crop: :leek, good_through: 0 }] }
-  runs = gaps(is_bare.map(bare => if bare { Page {} } else { fed }))
+  runs = gaps(is_bare.map(bare => week_of_meals(bare)))
   for index, bare in is_bare { expect bare == runs.any(run => run.0 <= index + 1 <= run.1) }
   for at in 1..runs.size { expect runs[at - 1].1 + 1 < runs[at].0 }
 }
 
 test "each year carries in what the last one stored, and together they match the beds' records" {
   game = busy_game(u32(each(0..4)), 4 * 52 + 30)
-  plantings = game.beds.flat_map(bed => bed.history.map(past => past.planting))
-    + game.beds.filter_map(bed => bed.planting)
+  plantings = all_plantings(game)
   for crop in Crop.all {
     years = List.filled_by(5, index => account(game, index + 1, crop))
     expect years.map(year => year.opening) + [count_of(game.larder.stored, crop)]

@@ -1,7 +1,7 @@
 import random
 import ./almanac
 import ./bed { Bed }
-import ./helpers { planned_game, typed, wait }
+import ./helpers { planned_game, typed, wait, week_of_meals }
 
 fn plan_after(seed: u32, lines: Str) -> Text {
   var game = Game(seed)
@@ -183,8 +183,7 @@ test "an entry isn't taken for sown because the player sowed that crop just befo
 
 // A table on which only these weeks are bare, counting from 0.
 fn bare_in(offsets: [Int]) -> List<Page> {
-  fed = Page { eaten: [larder.Portion { crop: :leek, good_through: 0 }] }
-  List.filled_by(52, offset => if offsets.has(offset) { Page {} } else { fed })
+  List.filled_by(52, offset => week_of_meals(is_bare: offsets.has(offset)))
 }
 
 const mild_year: List<Weather> = List.filled(52, Weather.mild)

@@ -1,5 +1,5 @@
 import random
-import ./helpers { busy_game, busy_weekend, typed, wait, wait_until }
+import ./helpers { busy_game, busy_weekend, seed_where, typed, wait, wait_until }
 
 test "a list of jobs stops at the first that's refused" {
   var game = Game(1)
@@ -163,9 +163,7 @@ test "the week's report says what spoiled" {
 
 test "sowing says so if this week's frost will kill the crop" {
   is_frosty = each(true, false)
-  var seed: u32 = 0
-  while (weather.forecast(seed, 7) == :frost) != is_frosty { seed += 1 }
-  var game = Game(seed)
+  var game = Game(seed_where(seed => (weather.forecast(seed, 7) == :frost) == is_frosty))
   wait(edit game, 7)
   expect typed(edit game, "sow potato 3").contains("kill it.") == is_frosty
   expect typed(edit game, "next").contains("The potato in bed 3 froze to death.") == is_frosty

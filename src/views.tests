@@ -1,5 +1,5 @@
 import random
-import ./helpers { busy_weekend, wait }
+import ./helpers { busy_weekend, seed_where, wait }
 
 test "the first weekend" {
   expect garden(Game(1)) == """
@@ -52,9 +52,7 @@ test "a crop's last weekend is announced" {
 }
 
 test "a killing frost is announced in time to pick" {
-  var seed: u32 = 0
-  while weather.forecast(seed, 30) != :frost { seed += 1 }
-  var game = Game(seed)
+  var game = Game(seed_where(seed => weather.forecast(seed, 30) == :frost))
   wait(edit game, 17)
   _ = game.work(:sow(3, :zucchini))
   wait(edit game, 13)
