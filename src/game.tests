@@ -159,7 +159,7 @@ test "whatever the player does, every portion that ripened is accounted for" (
   expect_all_accounted_for(game)
 }
 
-test "the same goes for years of busy weekends" {
+test "after years of busy weekends, every portion that ripened is accounted for" {
   game = busy_game(u32(each(0..10)), 5 * 52)
   expect game.larder.past.count(page => not page.is_bare()) > 52
   expect_all_accounted_for(game)
@@ -183,15 +183,6 @@ test "a week can pass under other weather than the forecast's" {
   expect game.bed(2).history.last()?.ending == :frozen and game.hours_left == 3
 }
 
-test "the plan is the same whatever weather the later weeks will really have" (
-  seed: u32,
-  weeks: u8,
-) {
-  var game = planned_game(seed, weeks), other = copy game
-  other.seed = seed_where(twin => forecast(twin, game.week()) == game.weather(), from: seed +% 1)
-  expect typed(edit other, "plan") == typed(edit game, "plan")
-}
-
 test "each year's record has just the weather that the player has had in it" (seed: u32) {
   var game = Game(seed), seen = List<Weather>()
   for _ in 0..=2 * 52 {
@@ -201,7 +192,16 @@ test "each year's record has just the weather that the player has had in it" (se
   }
 }
 
-test "so is a plan like this very year, in two games whose weather has been the same so far" {
+test "the plan is the same whatever weather the later weeks will really have" (
+  seed: u32,
+  weeks: u8,
+) {
+  var game = planned_game(seed, weeks), other = copy game
+  other.seed = seed_where(twin => forecast(twin, game.week()) == game.weather(), from: seed +% 1)
+  expect typed(edit other, "plan") == typed(edit game, "plan")
+}
+
+test "a plan like this very year is the same in two games that have had the same weather so far" {
   var game = planned_game(u32(each(0..8)), each(0, 3, 7)), other = copy game
   so_far = List.filled_by(game.week() + 1, week => week)
   other.seed = seed_where(

@@ -48,18 +48,6 @@ test "an entry that's made and rubbed out leaves the game as it was" {
   expect game == before
 }
 
-test "the help lists both commands" {
-  var game = Game(1)
-  expect typed(edit game, "help").contains(each("\nplan [CROP BED WEEK]  ", "\nunplan CROP BED  "))
-}
-
-test "the help gives `plan like` a line of its own" {
-  var game = Game(1)
-  lines = typed(edit game, "help").lines().map(line => Text(line))
-  expect lines.count(line => line.starts_with("plan like YEAR  ")) == 1
-  expect lines.all(line => line.size <= 80)
-}
-
 fn warnings_on(page: Str) -> List<Str> { page.lines().filter(line => line.starts_with("! ")) }
 
 test "each due entry has a warning, after all the others, even if its bed is in use" {
@@ -171,7 +159,7 @@ test "next year's entry sits out the rest of this season, and is due through all
   expect due_in == [52 + 6, 52 + 7, 52 + 8]
 }
 
-// A slow model of the entries, by the ticket's words: the date of each bed's entry for each crop.
+// A slow model of NOTES.md's rules for entries: the date of each bed's entry for each crop.
 type Dates = Map<(Int, Crop), Int>
 
 fn model_warnings(dates: Dates, week: Int, sky: Weather) -> List<Text> {

@@ -325,6 +325,18 @@ test "the notebook opens when the year ends" {
   expect typed(edit game, "notebook 3") == "Year 3 hasn't begun."
 }
 
+test "the help lists `plan` and `unplan`" {
+  var game = Game(1)
+  expect typed(edit game, "help").contains(each("\nplan [CROP BED WEEK]  ", "\nunplan CROP BED  "))
+}
+
+test "the help gives `plan like` a line of its own" {
+  var game = Game(1)
+  lines = typed(edit game, "help").lines().map(line => Text(line))
+  expect lines.count(line => line.starts_with("plan like YEAR  ")) == 1
+  expect lines.all(line => line.size <= 80)
+}
+
 test "every command is answered in lines that fit a terminal" (seed: u32, moves: List<Command>) {
   var game = Game(seed)
   for command in moves {
