@@ -34,6 +34,30 @@ test "a mistake is explained, and the game goes on until the input ends" with sc
   })
 }
 
+test "each kind of mistake has its own words, and nothing is read after quit" with scenarios {
+  with_game(() => {
+    input = "almanac lettuce\ndance\nsow pea\ngive leek 0\nlook 9\nnotebook 2\nquit\nlook\n"
+    result = run_command("--seed 1", input: input)
+    expect result.exit_code == 0 and result.stdout.ends_with("""
+      That isn't a crop. For the list, type: almanac
+
+      That isn't a command. For the list, type: help
+
+      Type it like this: sow CROP BED...
+
+      Type it like this: give CROP [N]
+
+      The beds are numbered 1 to 8.
+
+      Year 2 hasn't begun.
+
+      You shut the garden gate.
+
+
+      """)
+  })
+}
+
 test "a seed repeats a game" with scenarios {
   with_game(() => {
     input = "soil\nnext\nnext\n"

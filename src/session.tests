@@ -16,6 +16,37 @@ test "a list of jobs stops at the first that's refused" {
   expect game == expected
 }
 
+test "each refusal is explained, and costs no time" {
+  (line, reason) = each(
+    ("sow tomato 3", "The time to sow tomato is weeks 10-15 (May to June)."),
+    ("weed 3", "Bed 3 has no weeds."),
+    ("harvest 3", "Bed 3 is empty."),
+    ("harvest 2", "Nothing is ripe in bed 2."),
+    ("clear 3", "Bed 3 is empty."),
+    ("preserve leek", "There's no way to preserve leek."),
+    ("preserve pea", "There's no fresh pea in the larder."),
+    ("give pea", "There's no fresh pea in the larder."),
+    ("give pea 1", "There's no pea in the larder."),
+  )
+  var game = Game(1)
+  expect typed(edit game, line) == "{reason}\n(4 hours left)"
+}
+
+test "compost is spread until none is ready, and the bed's page shows it" {
+  var game = Game(1)
+  expect typed(edit game, "compost 7 7 7") == """
+    You spread compost on bed 7.
+    You spread compost on bed 7.
+    No compost is ready. The heap rots only in growing weather.
+    (2 hours left)
+    """
+  expect typed(edit game, "look 7") == """
+    Bed 7: empty.
+    Nitrogen 94, potash 70, weed seeds 49. Weeds cover 0%.
+    Pests: root fly 6%.
+    """
+}
+
 test "a harvest by itself picks a basket from each ripe bed" {
   var game = Game(1)
   wait(edit game, 4)
@@ -325,6 +356,36 @@ test "the notebook opens when the year ends" {
   expect typed(edit game, "notebook 3") == "Year 3 hasn't begun."
 }
 
+test "the help, word for word" {
+  var game = Game(1)
+  expect typed(edit game, "help") == """
+    sow CROP BED...       sow an empty bed (1 hour, or 2 if it's overgrown)
+    weed BED...           pull the weeds (1 hour, or 2 if it's overgrown)
+    compost BED...        spread a barrow of compost (1 hour)
+    harvest [BED...]      pick a basket (1 hour); by itself, from each ripe bed
+    clear BED...          pull up a crop and compost it (1 hour)
+    preserve CROP...      preserve a batch, so that it keeps for months (1 hour)
+    give CROP [N]         give a neighbor N portions, or all that's fresh
+    next [N]              let a week pass, or up to N if nothing needs you
+    plan [CROP BED WEEK]  pencil in a sowing; by itself, see the year ahead
+    plan like YEAR        see the year ahead in the weather that you had in YEAR
+    unplan CROP BED       rub out a sowing that you penciled in
+    look [BED]            see the garden, or one bed and its history
+    soil                  compare the beds' nutrients, weed seeds and pests
+    larder                see what's stored, and how long it will last
+    almanac [CROP]        read about the crops
+    notebook [YEAR]       read a year's gluts, gaps and bed histories
+    help                  see this list
+    quit                  leave the garden
+
+    Name a bed or a crop twice to do the job twice. You can type n for next.
+    A basket holds 20 portions, and a batch 20. The family eats up to 14 a week.
+    Give away 15 portions in a week, and a neighbor helps for an hour in the next.
+    Frost can come until week 12 and from week 31, and a deep freeze in winter.
+    A pest multiplies while its host family grows in a bed, so rotate your crops.
+    """
+}
+
 test "the help lists `plan` and `unplan`" {
   var game = Game(1)
   expect typed(edit game, "help").contains(each("\nplan [CROP BED WEEK]  ", "\nunplan CROP BED  "))
@@ -335,6 +396,27 @@ test "the help gives `plan like` a line of its own" {
   lines = typed(edit game, "help").lines().map(line => Text(line))
   expect lines.count(line => line.starts_with("plan like YEAR  ")) == 1
   expect lines.all(line => line.size <= 80)
+}
+
+test "the almanac tells of every crop, or of the one that's named" {
+  var game = Game(1)
+  expect typed(edit game, "almanac") == almanac.overview()
+  expect typed(edit game, "Almanac POTATOES") == """
+    potato: of the nightshade family, the host of eelworm.
+    Sow it in weeks 8-14 (April to June).
+    After 17 weeks it gives up to 110 portions, which stand in the bed for 6 weeks.
+    It needs plenty of nitrogen, and needs plenty of potash.
+    Any frost kills it.
+    Once picked it keeps for 18 weeks, and can't be preserved.
+    """
+  expect typed(edit game, "almanac leeks") == """
+    leek: of the allium family, the host of white rot.
+    Sow it in weeks 7-16 (April to June).
+    After 24 weeks it gives up to 60 portions, which stand in the bed for 18 weeks.
+    It needs some nitrogen, and needs little potash.
+    It stands any winter.
+    Once picked it keeps for 3 weeks, and can't be preserved.
+    """
 }
 
 test "every command is answered in lines that fit a terminal" (seed: u32, moves: List<Command>) {
