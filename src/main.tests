@@ -107,6 +107,61 @@ test "a resumed game has the entries that were penciled in" with scenarios {
   })
 }
 
+test "a resumed game has what was preserved, and remembers what was given away" with scenarios {
+  with_game(() => {
+    input = "sow radish 3 4\nharvest 1 1\nnext 4\nnext\nharvest 3 4 1\npreserve radish radish\n"
+      + "larder\ngive radish 14\ngive radish\ngive radish\ngive radish 2\nnext\nlarder\nquit\n"
+    expect run_command("plot --seed 1", input: input).stdout.contains("""
+      You put up 20 portions of pickled radish, good for 26 weeks.
+      The next job would take 1 hour, and you have 0.
+      (0 hours left)
+
+      Food            Portions  Good for
+      radish                20  2 weeks
+      leek                  20  3 weeks
+      pickled radish        20  26 weeks
+      In all, 60 portions, food for 5 weeks.
+      The family eats up to 14 a week, from the top of this list.
+
+      You give away 14 radish.
+      (0 hours left)
+
+      You give away 6 radish. A neighbor will help next weekend.
+      (0 hours left)
+
+      There's no fresh radish in the larder.
+      (0 hours left)
+
+      You give away 2 radish. A neighbor will help next weekend.
+      (0 hours left)
+
+      Week 5. You ate 14 portions: leek pie (7).
+      """)
+    expect run_command("plot", input: "larder\nnotebook\n").stdout.contains("""
+      Food            Portions  Good for
+      leek                   6  2 weeks
+      pickled radish        18  25 weeks
+      In all, 24 portions, food for 2 weeks.
+      The family eats up to 14 a week, from the top of this list.
+
+      == Notebook for year 1 so far ==
+      The table was bare for 1 of 5 weeks, and full for 3.
+      Mar Apr May  Jun Jul Aug  Sep Oct Nov  Dec Jan Feb
+      ##+.#
+      (# full, + something, . bare)
+
+      Gaps: week 4 (March).
+      Gluts: radish (22 too many).
+
+      Portions  Carried  Picked  Eaten  Given  Spoiled  Stored  Unpicked
+      radish          0      40      0     22        0      18         0
+      leek            0      60     54      0        0       6         0
+      in all          0     100     54     22        0      24         0
+      (What spoiled, and what rotted unpicked, went on the compost heap.)
+      """)
+  })
+}
+
 test "a file that holds something else is left alone" with scenarios {
   with_game(() => {
     expect run_command("letter", input: "next\n") == CommandResult {

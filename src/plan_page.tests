@@ -237,6 +237,16 @@ test "favas aren't suggested in the weather of a year whose deep freeze would ki
     == "To fill week 7, try: radish in weeks 1-3, spinach in week 1."
 }
 
+test "the advice moves on to a later week when the weather would kill all that could fill the first" {
+  var game = Game(1)
+  _ = typed(edit game, "clear 1 2")
+  wait(edit game, 52 + 16)
+  _ = typed(edit game, "plan radish 1 17; plan zucchini 2 17; plan radish 3 18; plan bean 4 18")
+  _ = typed(edit game, "plan kale 5 20; plan kale 6 20")
+  expect advice_on(typed(edit game, "plan")) == "To fill week 3, try: broccoli in week 17."
+  expect advice_on(typed(edit game, "plan like 1")) == "To fill week 5, try: radish in week 1."
+}
+
 test "tender crops are suggested for the week of the first frost, and for none after it" {
   summer = "plan spinach 3 6; plan pea 4 3; plan zucchini 5 10"
   expect plan_after(1, "{summer}; plan carrot 6 13").contains("""

@@ -1,5 +1,5 @@
 import random
-import ./helpers { busy_weekend, seed_where, wait }
+import ./helpers { busy_weekend, seed_where, typed, wait, wait_until }
 
 test "the first weekend" {
   expect garden(Game(1)) == """
@@ -122,6 +122,68 @@ test "weeds never set seed without a warning" {
   }
 
   expect was_warned
+}
+
+test "the pages for the larder, a bed and the soil, on the first weekend" {
+  var game = Game(1)
+  expect typed(edit game, "larder") == "The larder is empty."
+  expect typed(edit game, "compost 7 7; clear 1; look 1") == """
+    Bed 1: empty.
+    Nitrogen 56, potash 68, weed seeds 48. Weeds cover 0%.
+    Pests: white rot 6%.
+    - leek (inherited): 0 picked; 60 rotted; pulled up
+    """
+  expect typed(edit game, "look 2") == """
+    Bed 2: broccoli, ripe in 4 weeks.
+    Nitrogen 54, potash 58, weed seeds 24. Weeds cover 0%.
+    Pests: clubroot 4%.
+    - broccoli (inherited): 0 picked; still growing
+    """
+  expect typed(edit game, "soil") == """
+    Bed                     1   2   3   4   5   6   7   8
+    Nitrogen (N)           56  54  51  53  46  67  94  65
+    Potash (K)             68  58  59  55  55  44  70  65
+    Weed seeds             48  24  19  30  42  35  49  42
+    clubroot (brassica)    1%  4%  1%  0%  1%  1%  1%  1%
+    eelworm (nightshade)   0%  1%  0%  1%  9%  1%  1%  1%
+    white rot (allium)     6%  1%  1%  1%  0%  1%  0%  1%
+    root fly (umbel)       0%  1%  1%  1%  1%  1%  6%  9%
+    foot rot (legume)      1%  0%  1%  5%  1%  1%  1%  1%
+    beet cyst (goosefoot)  0%  0%  1%  0%  1%  7%  1%  1%
+    wilt (gourd)           0%  0%  6%  1%  1%  1%  1%  1%
+    Levels go up to 100, and crops go hungry below 50.
+    Each pest's row is the share of a host crop that it would take today.
+    """
+}
+
+test "a second year of carrots meets root fly, and each page tells of both crops" {
+  var game = Game(1)
+  _ = typed(edit game, "clear 1 2; next 12; sow carrot 8")
+  wait_until(edit game, 25)
+  _ = typed(edit game, "harvest 8 8 8")
+  wait_until(edit game, 52 + 12)
+  expect typed(edit game, "sow carrot 8") == """
+    You sow carrot in bed 8, to ripen in week 26 (August). The soil there is
+      thick with root fly.
+    (2 hours left)
+    """
+  wait_until(edit game, 52 + 25)
+  expect typed(edit game, "harvest 8; look 8") == """
+    Bed 8: carrot, 17 ripe, 10 weeks left.
+    Nitrogen 65, potash 54, weed seeds 54. Weeds cover 65%.
+    Pests: root fly 37%.
+    - carrot (sown year 1, week 13): 46 picked; lost 11% to weeds, 14% to root
+      fly
+    - carrot (sown year 2, week 13): 20 picked; lost 17% to weeds, 23% to root
+      fly; still growing
+    """
+  expect typed(edit game, "notebook").ends_with("""
+    Bed 8  carrot (sown year 2, week 13): 20 picked; lost 17% to weeds, 23% to
+             root fly; still growing
+           before that: carrot
+
+    Bare weeks, year by year: 48, 25.
+    """)
 }
 
 test "the soil survey has a row for each pest" {
