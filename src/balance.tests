@@ -1,7 +1,8 @@
 // Plays whole games by fixed plans, to check that the rules reward what the brief says they should.
+import ./bed { BedNumber }
 import ./calendar
 import ./crops { Crop, fresh_weeks, habit }
-import ./game { BedNumber, Game, Job }
+import ./game { Game, Job }
 import ./helpers { wait }
 import ./larder { appetite }
 import ./notebook

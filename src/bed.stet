@@ -98,6 +98,8 @@ pub data PastPlanting { planting: Planting, ending: Ending }
 // What went from a bed to the compost heap: ripe portions, and perhaps the plant itself.
 pub data Waste { crop: Crop, portions: Size, ending: Ending? }
 
+pub type BedNumber = Int where 1 <= it <= 8
+
 pub type Bed {
   pub readonly soil: Soil,
   pub readonly planting: Planting? = none,

@@ -1,7 +1,8 @@
 // Reads a line that the player typed.
+import ./bed { BedNumber }
 import ./calendar { WeekOfYear }
 import ./crops { Crop }
-import ./game { BedNumber, Count, Job }
+import ./game { Count, Job }
 
 pub type Command =
   | work(List<Job>)

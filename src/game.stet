@@ -1,7 +1,7 @@
 // The whole game: what the player may do in a weekend, and what happens in the week that follows.
 import bytes { Bytes }
 import random
-import ./bed { Bed, Waste }
+import ./bed { Bed, BedNumber, Waste }
 import ./calendar { Week, WeekOfYear, weeks_per_year }
 import ./compost { CompostHeap }
 import ./crops { Crop, Family, preserve_for }
@@ -19,7 +19,6 @@ pub const generous_gift = 15
 
 const scraps_per_plant = 10
 
-pub type BedNumber = Int where 1 <= it <= 8
 pub type Count = Int where it >= 1
 
 pub type Job =

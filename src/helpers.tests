@@ -1,9 +1,9 @@
 import random
-import ./bed { Planting }
+import ./bed { BedNumber, Planting }
 import ./calendar { Week }
 import ./commands
 import ./crops { Crop }
-import ./game { BedNumber, Game, Job }
+import ./game { Game, Job }
 import ./larder { Page, Portion }
 import ./session
 

@@ -1,8 +1,8 @@
 // The sowings that the player has penciled in.
 import bytes { Bytes }
+import ./bed { BedNumber }
 import ./calendar { Week }
 import ./crops { Crop }
-import ./game { BedNumber }
 import ./weather { Weather, kills }
 
 pub data Entry { week: Week, bed: BedNumber, crop: Crop }

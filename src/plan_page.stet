@@ -1,7 +1,8 @@
 // The page that shows how the year ahead would go.
+import ./bed { BedNumber }
 import ./calendar { Week, week_of_year, weeks_per_year }
 import ./crops { Crop, habit }
-import ./game { BedNumber, Game, WeatherRecord }
+import ./game { Game, WeatherRecord }
 import ./larder { Page }
 import ./notebook
 import ./plan { Entry }

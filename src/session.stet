@@ -1,10 +1,11 @@
 // Carries out the player's commands, and words the replies.
 import unicode
 import ./almanac
+import ./bed { BedNumber }
 import ./calendar
 import ./commands { Command, Verb }
 import ./crops { preserve_for, sowing_weeks }
-import ./game { BedNews, BedNumber, Count, Game, Job, Refusal, WeekReport, generous_gift }
+import ./game { BedNews, Count, Game, Job, Refusal, WeekReport, generous_gift }
 import ./kitchen
 import ./larder { appetite }
 import ./notebook

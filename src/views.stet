@@ -1,9 +1,9 @@
 // The pages that show the garden as it is now.
 import unicode
-import ./bed { Bed, Planting }
+import ./bed { Bed, BedNumber, Planting }
 import ./calendar
 import ./crops { Crop, Family, habit }
-import ./game { BedNumber, Game }
+import ./game { Game }
 import ./kitchen
 import ./larder { appetite }
 import ./plan { Entry }

@@ -1,7 +1,8 @@
 // Plays the next 52 weeks on a copy of the game, as an imagined gardener would.
+import ./bed { BedNumber }
 import ./calendar { Week, WeekOfYear, weeks_per_year }
 import ./crops { fresh_weeks }
-import ./game { BedNumber, Game, Job, WeatherRecord }
+import ./game { Game, Job, WeatherRecord }
 import ./plan { Entry }
 import ./views
 import ./weather { Weather }
