@@ -47,6 +47,9 @@ pub fn Planting.has_more_to_come(self) -> Bool {
 
 pub fn Planting.has_just_ripened(self) -> Bool { @age == habit(@crop).ripens }
 
+// The weeks until it dies of age, counting this one.
+pub fn Planting.weeks_left(self) -> Int { habit(@crop).lifespan() - @age }
+
 fn Planting.suffer(edit self, soil: Soil, weather: Weather) {
   @growing_weeks += 1
   for setback in Setback.all {

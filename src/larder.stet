@@ -43,6 +43,9 @@ pub fn count_of(portions: [Portion], crop: Crop) -> Size {
   portions.count(portion => portion.crop == crop)
 }
 
+// In the almanac's order.
+pub fn crops_in(food: [Portion]) -> List<Crop> { Crop.all.filter(crop => count_of(food, crop) > 0) }
+
 // How many more portions of the crop the week left in the larder than it found there.
 pub fn gain(page: Page, crop: Crop) -> Int {
   page.picked.count(picked => picked == crop)

@@ -10,12 +10,17 @@ const max_pests = 10_000
 // A crop goes hungry when a nutrient that it needs is below this level.
 pub const enough = 500
 
+// A nutrient is called low once a hungry crop would clearly suffer.
+const low_level = enough - 100
+
 // The weeds set seed when they cover this much of the bed.
 pub const seeding_cover = 60
 
 const nutrients_per_barrow = 150
 
 pub type Level = Int where 0 <= it <= max_level
+
+pub fn is_low(level: Level) -> Bool { level < low_level }
 
 // A pest never dies out altogether.
 pub type Pests = Int where 1 <= it <= max_pests

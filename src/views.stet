@@ -7,24 +7,17 @@ import ./game { Game }
 import ./kitchen
 import ./larder { appetite }
 import ./plan { Entry }
-import ./soil { Level, Soil, enough, seeding_cover }
+import ./soil { Level, Soil, enough, is_low, seeding_cover }
 import ./weather { Weather, kills }
 import ./wording { date, hours, life_story, notable_loss, portions, tally, weeks, wrapped }
-
-// A nutrient is called low once a hungry crop would clearly suffer.
-const low_level = enough - 100
 
 // The warning about weeds begins at this cover, which leaves at least a weekend to pull them.
 const flowering_cover = seeding_cover - 10
 
-pub fn is_low(level: Level) -> Bool { level < low_level }
-
-pub fn weeks_left(planting: Planting) -> Int { habit(planting.crop).lifespan() - planting.age }
-
 fn progress(planting: Planting) -> Text {
   to_wait = habit(planting.crop).ripens - planting.age
   if to_wait > 0 { return "ripe in {weeks(to_wait)}" }
-  "{planting.ripe} ripe, {weeks(weeks_left(planting))} left"
+  "{planting.ripe} ripe, {weeks(planting.weeks_left())} left"
 }
 
 fn troubles(soil: Soil) -> Text {
@@ -54,7 +47,7 @@ pub fn crop_warning(number: BedNumber, bed: Bed, weather: Weather) -> Text? {
   what = "{planting.crop.name} in bed {number}"
   if kills(weather, planting.crop.hardiness) {
     "This week's {weather.title} will kill the {what}."
-  } else if planting.ripe > 0 and weeks_left(planting) <= 1 {
+  } else if planting.ripe > 0 and planting.weeks_left() <= 1 {
     "It's the last weekend to pick the {what}."
   } else if planting.about_to_rot() > 0 {
     "The {what} needs picking: {planting.about_to_rot()} will rot this week."

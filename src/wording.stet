@@ -2,8 +2,7 @@
 import unicode/wrapping
 import ./bed { Ending, Planting, Setback }
 import ./calendar { Week }
-import ./crops { Crop }
-import ./larder { Portion, count_of }
+import ./larder { Portion, count_of, crops_in }
 
 const page_width = 79.0
 
@@ -31,9 +30,6 @@ pub fn wrapped(line: Str, indent: Str = "  ") -> Text {
   width = page_width - F64(indent.size)
   wrapping.at_spaces(line, width, piece => F64(piece.size)).join("\n{indent}")
 }
-
-// In the almanac's order.
-pub fn crops_in(food: [Portion]) -> List<Crop> { Crop.all.filter(crop => count_of(food, crop) > 0) }
 
 // Such as "12 kale, 3 leek".
 pub fn tally(food: [Portion]) -> Text {

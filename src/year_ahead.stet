@@ -3,10 +3,11 @@ import ./bed { BedNumber }
 import ./calendar { Week, WeekOfYear, weeks_per_year }
 import ./crops { fresh_weeks }
 import ./game { Game, Job, WeatherRecord }
+import ./larder { crops_in }
 import ./plan { Entry }
+import ./soil { is_low }
 import ./views
 import ./weather { Weather }
-import ./wording
 
 // The gardener weeds a bed from this cover on.
 const weedy_cover = 30
@@ -39,7 +40,7 @@ pub fn supposed_weather(
 // The beds that have a crop, beginning with the one that has the fewest weeks left.
 fn harvest_order(game: Game) -> List<BedNumber> {
   game.numbers_where(bed => bed.planting is not none).sorted_by(number => {
-    views.weeks_left(game.bed(number).planting else panic("the bed has a crop"))
+    game.bed(number).planting?.weeks_left() else panic("the bed has a crop")
   })
 }
 
@@ -47,7 +48,7 @@ fn is_pressing(game: Game, number: BedNumber, weather: Weather, due: [Entry]) ->
   planting = game.bed(number).planting else return false
   views.crop_warning(number, game.bed(number), weather) is not none
     or due.any(entry => entry.bed == number)
-    or views.weeks_left(planting) <= fresh_weeks(planting.crop)
+    or planting.weeks_left() <= fresh_weeks(planting.crop)
 }
 
 // The jobs that the gardener would like to do now, with the first choice first.
@@ -60,9 +61,7 @@ fn wishes(game: Game, weather: Weather) -> List<Job> {
   }
 
   for entry in due { jobs.push(:sow(entry.bed, entry.crop)) }
-  for crop in wording.crops_in(game.larder.outlook().spoiling_this_week) {
-    jobs.push(:preserve(crop))
-  }
+  for crop in crops_in(game.larder.outlook().spoiling_this_week) { jobs.push(:preserve(crop)) }
 
   for number in planted {
     if is_pressing(game, number, weather, due) { jobs.push(:harvest(number)) }
@@ -72,9 +71,7 @@ fn wishes(game: Game, weather: Weather) -> List<Job> {
     jobs.push(:weed(number))
   }
 
-  for number in game.numbers_where(
-    bed => views.is_low(bed.soil.nitrogen) or views.is_low(bed.soil.potash)
-  ) {
+  for number in game.numbers_where(bed => is_low(bed.soil.nitrogen) or is_low(bed.soil.potash)) {
     jobs.push(:compost(number))
   }
 
