@@ -225,13 +225,22 @@ pub spec fn Bed.loss_in_week(self, weather: Weather) -> Size {
   waste?.portions else 0
 }
 
-// The ripe portions that this week would take, by weather, age or rot.
-pub fn Bed.at_risk(self, weather: Weather) -> Size {
-  planting = @planting else return 0
-  will_die =
-    kills(weather, planting.crop.hardiness) or planting.age + 1 >= habit(planting.crop).lifespan()
-  if will_die { planting.ripe } else { planting.about_to_rot() }
+// What this week will send to the heap, by weather, age or rot, if nothing more is done.
+pub fn Bed.coming_waste(self, weather: Weather) -> Waste? {
+  planting = try @planting
+  crop = planting.crop
+  if kills(weather, crop.hardiness) {
+    Waste { crop, portions: planting.ripe, ending: :frozen }
+  } else if planting.weeks_left() <= 1 {
+    Waste { crop, portions: planting.ripe, ending: :finished }
+  } else {
+    portions = planting.about_to_rot()
+    if portions == 0 { none } else { Waste { crop, portions, ending: none } }
+  }
 }
+
+// The ripe portions that this week would take.
+pub fn Bed.at_risk(self, weather: Weather) -> Size { @coming_waste(weather)?.portions else 0 }
 
 pub fn Bed.pass_week(edit self, weather: Weather) -> Waste? {
   claim @soil == soil_after_week(old @soil, (old @planting)?.crop, weather)
@@ -267,6 +276,7 @@ pub fn Bed.pass_week(edit self, weather: Weather) -> Waste? {
   claim if result is some(waste) { waste.crop == (old @planting)?.crop }
 
   // The loss is known beforehand: all that's ripe if the plant dies, or else what's about to rot.
+  claim result == (old self).coming_waste(weather)
   claim (result?.portions else 0) == (old self).at_risk(weather)
   claim if old @planting is some(was) {
     (result?.portions else 0) == if @planting is none { was.ripe } else { was.about_to_rot() }

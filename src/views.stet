@@ -8,7 +8,7 @@ import ./kitchen
 import ./larder { appetite }
 import ./plan { Entry }
 import ./soil { Level, Soil, enough, is_low, seeding_cover }
-import ./weather { Weather, kills }
+import ./weather { Weather }
 import ./wording { date, hours, life_story, notable_loss, portions, tally, weeks, wrapped }
 
 // The warning about weeds begins at this cover, which leaves at least a weekend to pull them.
@@ -39,20 +39,17 @@ fn bed_row(number: BedNumber, bed: Bed) -> List<Text> {
   ["{number}"] + cells + ["{bed.soil.weed_cover}%", troubles(bed.soil)]
 }
 
-pub fn crop_warning(number: BedNumber, bed: Bed, weather: Weather) -> Text? {
+fn crop_warning(number: BedNumber, bed: Bed, weather: Weather) -> Text? {
   // No ripe food is lost without a warning.
   claim if bed.loss_in_week(weather) > 0 { result is not none }
 
-  planting = try bed.planting
-  what = "{planting.crop.name} in bed {number}"
-  if kills(weather, planting.crop.hardiness) {
-    "This week's {weather.title} will kill the {what}."
-  } else if planting.ripe > 0 and planting.weeks_left() <= 1 {
-    "It's the last weekend to pick the {what}."
-  } else if planting.about_to_rot() > 0 {
-    "The {what} needs picking: {planting.about_to_rot()} will rot this week."
-  } else {
-    none
+  waste = try bed.coming_waste(weather)
+  what = "{waste.crop.name} in bed {number}"
+  match waste.ending {
+    some(:frozen) => "This week's {weather.title} will kill the {what}."
+    some(_) if waste.portions == 0 => none
+    some(_) => "It's the last weekend to pick the {what}."
+    none => "The {what} needs picking: {waste.portions} will rot this week."
   }
 }
 

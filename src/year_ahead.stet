@@ -6,7 +6,6 @@ import ./game { Game, Job, WeatherRecord }
 import ./larder { crops_in }
 import ./plan { Entry }
 import ./soil { is_low }
-import ./views
 import ./weather { Weather }
 
 // The gardener weeds a bed from this cover on.
@@ -46,7 +45,7 @@ fn harvest_order(game: Game) -> List<BedNumber> {
 
 fn is_pressing(game: Game, number: BedNumber, weather: Weather, due: [Entry]) -> Bool {
   planting = game.bed(number).planting else return false
-  views.crop_warning(number, game.bed(number), weather) is not none
+  game.bed(number).at_risk(weather) > 0
     or due.any(entry => entry.bed == number)
     or planting.weeks_left() <= fresh_weeks(planting.crop)
 }
