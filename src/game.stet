@@ -5,7 +5,7 @@ import ./bed { Bed, BedNumber, Waste }
 import ./calendar { Week, WeekOfYear, weeks_per_year }
 import ./compost { CompostHeap }
 import ./crops { Crop, Family, preserve_for }
-import ./larder { Larder, Page, count_of }
+import ./larder { Larder, FoodRecord, count_of }
 import ./plan { Entry, Plan }
 import ./soil { Soil, seeding_cover }
 import ./weather { Weather, forecast }
@@ -167,7 +167,7 @@ pub fn Game.fresh_portions(self, crop: Crop) -> Size {
 pub fn Game.has_help(self) -> Bool {
   claim result == (@week() > 0 and @larder.past[@week() - 1].given.size >= 15)
 
-  @larder.past.last() is some(page) and page.given.size >= generous_gift
+  @larder.past.last() is some(record) and record.given.size >= generous_gift
 }
 
 pub fn Game.hours_for(self, job: Job) -> Size {
@@ -448,7 +448,7 @@ pub fn Game.rub_out(edit self, number: BedNumber, crop: Crop) -> Bool {
 
 pub type BedNews = first_ripe(Crop) | wasted(Waste)
 
-pub data WeekReport { week: Week, page: Page, news: List<(BedNumber, BedNews)> }
+pub data WeekReport { week: Week, food: FoodRecord, news: List<(BedNumber, BedNews)> }
 
 spec fn larder_after_week(before: Larder) -> Larder {
   var after = before
@@ -467,13 +467,13 @@ spec fn bed_after_week(before: Bed, weather: Weather) -> Bed {
 pub fn Game.pass_week(edit self, weather: Weather, next_weather: Weather) -> WeekReport {
   // The week goes on record, with nothing added to its harvest. It's bare just if nothing was
   // stored.
-  claim @larder.past == old @larder.past + [result.page]
-  claim result.page.picked == old @larder.this_week.picked and @larder.this_week.picked.is_empty()
-  claim result.page.is_bare() == (old @larder.stored).is_empty()
+  claim @larder.past == old @larder.past + [result.food]
+  claim result.food.picked == old @larder.this_week.picked and @larder.this_week.picked.is_empty()
+  claim result.food.is_bare() == (old @larder.stored).is_empty()
 
   // Only the player gives food away. All that was stored is eaten, spoils or is still there.
-  claim result.page.given == old @larder.this_week.given and @larder.this_week.given.is_empty()
-  claim is_permutation(old @larder.stored, result.page.eaten + result.page.spoiled + @larder.stored)
+  claim result.food.given == old @larder.this_week.given and @larder.this_week.given.is_empty()
+  claim is_permutation(old @larder.stored, result.food.eaten + result.food.spoiled + @larder.stored)
 
   // The larder has one week's meals, and each bed one week of the weather.
   claim @larder == larder_after_week(old @larder)
@@ -483,8 +483,8 @@ pub fn Game.pass_week(edit self, weather: Weather, next_weather: Weather) -> Wee
 
   // What spoiled, the peelings, and all that rotted or died in a bed reach the heap.
   claim @heap.scraps() - (old @heap).scraps()
-    == result.page.spoiled.size
-      + result.page.eaten.size / 4
+    == result.food.spoiled.size
+      + result.food.eaten.size / 4
       + scraps_from_all(@beds)
       - scraps_from_all(old @beds)
 
@@ -543,13 +543,13 @@ pub fn Game.pass_week(edit self, weather: Weather, next_weather: Weather) -> Wee
     }
   }
 
-  page = @larder.end_week()
-  peelings = page.eaten.size / 4
-  @heap.add(page.spoiled.size + peelings)
+  food = @larder.end_week()
+  peelings = food.eaten.size / 4
+  @heap.add(food.spoiled.size + peelings)
   @heap.pass_week(weather)
   @plan.drop_missed(@week())
   @hours_left = next_weather.hours + Int(@has_help())
-  WeekReport { week, page, news }
+  WeekReport { week, food, news }
 }
 
 pub fn Game.end_week(edit self) -> WeekReport {

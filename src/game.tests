@@ -7,10 +7,10 @@ fn mild_game() -> Game {
 
 test "the last gardener left leeks, which feed nobody until they're picked" {
   var game = mild_game()
-  expect game.bed(1).ripe() == 60 and game.end_week().page.is_bare()
+  expect game.bed(1).ripe() == 60 and game.end_week().food.is_bare()
   expect game.work(:harvest(1)) == 20
-  expect game.end_week().page.eaten.size == 14
-  expect game.end_week().page.eaten.size == 6
+  expect game.end_week().food.eaten.size == 14
+  expect game.end_week().food.eaten.size == 6
 }
 
 test "a weekend's hours run out, and don't carry over" {
@@ -123,7 +123,7 @@ test "a cleared bed's plant and its ripe portions go on the heap" {
 test "spoiled food and peelings go on the heap, and begin to rot that week" {
   var game = mild_game(), expected = copy game.heap
   game.larder.add(:spinach, 50)
-  expect game.end_week().page.spoiled.size == 36
+  expect game.end_week().food.spoiled.size == 36
   expected.add(36 + 3)
   expected.pass_week(:mild)
   expect game.heap == expected
@@ -134,8 +134,9 @@ type Move = work(Job) | wait(weeks: u8)
 // Counts the same portions twice: by the beds' own records, and by where they ended up.
 fn expect_all_accounted_for(game: Game) {
   plantings = all_plantings(game)
-  pages = game.larder.past + [game.larder.this_week]
-  held = game.larder.stored + pages.flat_map(page => page.eaten + page.given + page.spoiled)
+  records = game.larder.past + [game.larder.this_week]
+  held =
+    game.larder.stored + records.flat_map(record => record.eaten + record.given + record.spoiled)
   for crop in Crop.all {
     grown = plantings.filter(planting => planting.crop == crop)
     expect grown.sum(planting => planting.picked) == count_of(held, crop)
@@ -161,7 +162,7 @@ test "whatever the player does, every portion that ripened is accounted for" (
 
 test "after years of busy weekends, every portion that ripened is accounted for" {
   game = busy_game(u32(each(0..10)), 5 * 52)
-  expect game.larder.past.count(page => not page.is_bare()) > 52
+  expect game.larder.past.count(record => not record.is_bare()) > 52
   expect_all_accounted_for(game)
 }
 

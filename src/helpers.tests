@@ -4,7 +4,7 @@ import ./calendar { Week }
 import ./commands
 import ./crops { Crop }
 import ./game { Game, Job }
-import ./larder { Page, Portion }
+import ./larder { FoodRecord, Portion }
 import ./session
 
 // Types the lines that semicolons divide, and returns the reply to the last.
@@ -35,8 +35,12 @@ pub fn all_plantings(game: Game) -> List<Planting> {
 }
 
 // The larder's record of a week in which the family ate one portion, or nothing.
-pub fn week_of_meals(is_bare: Bool) -> Page {
-  if is_bare { Page {} } else { Page { eaten: [Portion { crop: :leek, good_through: 0 }] } }
+pub fn week_of_meals(is_bare: Bool) -> FoodRecord {
+  if is_bare {
+    FoodRecord {}
+  } else {
+    FoodRecord { eaten: [Portion { crop: :leek, good_through: 0 }] }
+  }
 }
 
 // Most random jobs are refused, so this player keeps trying until the hours are gone.

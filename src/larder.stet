@@ -10,30 +10,30 @@ pub const appetite = 14
 pub data Portion { crop: Crop, good_through: Week, preserve: Preserve? = none }
 
 // What came into the larder in one week, and what left it.
-pub data Page {
+pub data FoodRecord {
   picked: List<Crop> = [],
   eaten: List<Portion> = [],
   given: List<Portion> = [],
   spoiled: List<Portion> = [],  // and composted
 }
 
-pub fn Page.is_bare(self) -> Bool { @eaten.is_empty() }
+pub fn FoodRecord.is_bare(self) -> Bool { @eaten.is_empty() }
 
 pub type Larder {
   pub readonly stored: List<Portion> = [],
-  pub readonly past: List<Page> = [],  // one for each week that has ended
-  pub readonly this_week: Page = Page {},
+  pub readonly past: List<FoodRecord> = [],  // one for each week that has ended
+  pub readonly this_week: FoodRecord = FoodRecord {},
 }
   // Every portion that was ever picked is stored, eaten, given away or composted, and no other is.
   claim every crop in Crop.all {
-    count_of(@stored, crop) == @past.sum(page => gain(page, crop)) + gain(@this_week, crop)
+    count_of(@stored, crop) == @past.sum(record => gain(record, crop)) + gain(@this_week, crop)
   }
   // All that's stored is still good.
   claim every portion in @stored { portion.good_through >= @past.size }
   // Nothing was ever eaten after it had spoiled, or composted while it had another week in it.
-  claim every week, page in @past {
-    page.eaten.all(portion => portion.good_through >= week)
-      and page.spoiled.all(portion => portion.good_through <= week)
+  claim every week, record in @past {
+    record.eaten.all(portion => portion.good_through >= week)
+      and record.spoiled.all(portion => portion.good_through <= week)
   }
   claim @this_week.eaten.is_empty() and @this_week.spoiled.is_empty()
 
@@ -47,11 +47,11 @@ pub fn count_of(portions: [Portion], crop: Crop) -> Size {
 pub fn crops_in(food: [Portion]) -> List<Crop> { Crop.all.filter(crop => count_of(food, crop) > 0) }
 
 // How many more portions of the crop the week left in the larder than it found there.
-pub fn gain(page: Page, crop: Crop) -> Int {
-  page.picked.count(picked => picked == crop)
-    - count_of(page.eaten, crop)
-    - count_of(page.given, crop)
-    - count_of(page.spoiled, crop)
+pub fn gain(record: FoodRecord, crop: Crop) -> Int {
+  record.picked.count(picked => picked == crop)
+    - count_of(record.eaten, crop)
+    - count_of(record.given, crop)
+    - count_of(record.spoiled, crop)
 }
 
 pub fn Larder.new() -> Larder { Larder {} }
@@ -202,8 +202,8 @@ pub fn Larder.give_fresh(edit self, crop: Crop) -> Size {
 }
 
 // Feeds the family, and composts whatever won't last until next week.
-pub fn Larder.end_week(edit self) -> Page {
-  claim @past == old @past + [result] and @this_week == Page {}
+pub fn Larder.end_week(edit self) -> FoodRecord {
+  claim @past == old @past + [result] and @this_week == FoodRecord {}
   claim result.picked == old @this_week.picked and result.given == old @this_week.given
 
   // The family goes short only if it has eaten all that there was.
@@ -219,12 +219,12 @@ pub fn Larder.end_week(edit self) -> Page {
   claim is_permutation(old @stored, result.eaten + result.spoiled + @stored)
 
   week = @week()
-  var page = replace(edit @this_week, Page {})
-  page.eaten = take_soonest(edit @stored, appetite, _ => true)
-  page.spoiled = @stored.filter(portion => portion.good_through <= week)
+  var record = replace(edit @this_week, FoodRecord {})
+  record.eaten = take_soonest(edit @stored, appetite, _ => true)
+  record.spoiled = @stored.filter(portion => portion.good_through <= week)
   @stored.retain(portion => portion.good_through > week)
-  @past.push(page)
-  page
+  @past.push(record)
+  record
 }
 
 // What will happen if nothing more is picked, preserved or given away.

@@ -10,8 +10,8 @@ test "spinach is eaten before the onions that were picked earlier" {
   var larder = Larder()
   larder.add(:onion, 30)
   larder.add(:spinach, 10)
-  page = larder.end_week()
-  expect count_of(page.eaten, :spinach) == 10 and count_of(page.eaten, :onion) == 4
+  record = larder.end_week()
+  expect count_of(record.eaten, :spinach) == 10 and count_of(record.eaten, :onion) == 4
   expect larder.stored.size == 26
 }
 
@@ -29,9 +29,9 @@ test "the oldest portions are preserved, and then they're eaten last" {
   _ = larder.end_week()
   larder.add(:tomato, 20)
   expect larder.preserve(:tomato, 10) == 10
-  page = larder.end_week()
-  expect page.eaten.all(portion => portion == Portion { crop: :tomato, good_through: 2 })
-  expect page.spoiled.is_empty()
+  record = larder.end_week()
+  expect record.eaten.all(portion => portion == Portion { crop: :tomato, good_through: 2 })
+  expect record.spoiled.is_empty()
   expect larder.stored.count(portion => portion.good_through == 40) == 10
 }
 
@@ -60,15 +60,15 @@ test "the outlook comes true" (harvests: List<(Crop, u8, Bool)>) {
   }
 
   outlook = larder.outlook()
-  pages = List.filled_by(outlook.weeks_fed + 1, _ => larder.end_week())
-  expect pages[0].spoiled == outlook.spoiling_this_week
-  expect pages.find_where(page => page.is_bare()) == outlook.weeks_fed
+  records = List.filled_by(outlook.weeks_fed + 1, _ => larder.end_week())
+  expect records[0].spoiled == outlook.spoiling_this_week
+  expect records.find_where(record => record.is_bare()) == outlook.weeks_fed
 }
 
 // Four fresh portions, which are stored out of order.
 fn shuffled_larder(crop: Crop) -> Larder {
   stored = [3, 1, 4, 2].map(week => Portion { crop, good_through: week })
-  Larder { stored, this_week: Page { picked: List.filled(4, crop) } }
+  Larder { stored, this_week: FoodRecord { picked: List.filled(4, crop) } }
 }
 
 fn dates(portions: [Portion]) -> List<Week> {

@@ -4,14 +4,14 @@ import ./bed { Bed, Planting }
 import ./calendar { Week, describe_span, weeks_per_year }
 import ./crops { Crop, habit }
 import ./game { Count, Game }
-import ./larder { Page, appetite, count_of }
+import ./larder { FoodRecord, appetite, count_of }
 import ./wording { life_story, weeks, wrapped }
 
 // A crop is a glut if this many portions of it were given away or composted in the year.
 const glut_size = 15
 
-// The pages of the year's weeks that have ended.
-fn ended_weeks(game: Game, year: Count) -> [Page] {
+// The records of the year's weeks that have ended.
+fn ended_weeks(game: Game, year: Count) -> [FoodRecord] {
   first = (year - 1) * weeks_per_year
   game.larder.past[first..min(first + weeks_per_year, game.week())]
 }
@@ -22,14 +22,14 @@ pub fn has_begun(game: Game, year: Count) -> Bool { year <= calendar.year_of(gam
 pub fn bare_weeks(game: Game, year: Count) -> Size {
   require has_begun(game, year)
   claim result == game.larder.past[(year - 1) * 52..min(year * 52, game.larder.past.size)].count(
-    page => page.eaten.size == 0
+    record => record.eaten.size == 0
   )
 
-  ended_weeks(game, year).count(page => page.is_bare())
+  ended_weeks(game, year).count(record => record.is_bare())
 }
 
-fn mark(page: Page) -> Str {
-  if page.is_bare() { "." } else if page.eaten.size < appetite { "+" } else { "#" }
+fn mark(record: FoodRecord) -> Str {
+  if record.is_bare() { "." } else if record.eaten.size < appetite { "+" } else { "#" }
 }
 
 // Each month's name over its first week, in a row of 52 weeks.
@@ -44,13 +44,13 @@ pub fn month_row(start: Week) -> Text {
   row
 }
 
-pub fn table_row(pages: [Page]) -> Text { pages.map(page => mark(page)).join("") }
+pub fn table_row(records: [FoodRecord]) -> Text { records.map(record => mark(record)).join("") }
 
-// Each run of bare weeks, as the numbers of its first and last page, counting from 1.
-fn gaps(pages: [Page]) -> List<(Int, Int)> {
+// Each run of bare weeks, as the numbers of its first and last record, counting from 1.
+fn gaps(records: [FoodRecord]) -> List<(Int, Int)> {
   var runs = List<(Int, Int)>()
-  for index, page in pages {
-    if not page.is_bare() { continue }
+  for index, record in records {
+    if not record.is_bare() { continue }
     if edit runs.last() is some(run) and run.1 == index {
       run.1 += 1
     } else {
@@ -62,11 +62,11 @@ fn gaps(pages: [Page]) -> List<(Int, Int)> {
 }
 
 // The gaps in up to 52 weeks, which begin with `start`. A year's end splits a gap.
-pub fn gap_listing(pages: [Page], start: Week) -> Text {
+pub fn gap_listing(records: [FoodRecord], start: Week) -> Text {
   gone = calendar.week_of_year(start) - 1
-  this_year = pages.first_items(weeks_per_year - gone)
+  this_year = records.first_items(weeks_per_year - gone)
   spans = gaps(this_year).map(((first, last)) => describe_span(gone + first, gone + last))
-    + gaps(pages[this_year.size..]).map(((first, last)) => describe_span(first, last))
+    + gaps(records[this_year.size..]).map(((first, last)) => describe_span(first, last))
   listing("Gaps", spans)
 }
 
@@ -90,30 +90,31 @@ fn account(game: Game, year: Count, crop: Crop) -> Account {
   }
 
   earlier = game.larder.past[..(year - 1) * weeks_per_year]
-  var pages = copy ended_weeks(game, year)
-  if year == calendar.year_of(game.week()) { pages.push(game.larder.this_week) }
+  var records = copy ended_weeks(game, year)
+  if year == calendar.year_of(game.week()) { records.push(game.larder.this_week) }
   prove if year == calendar.year_of(game.week()) {
-    earlier + pages == game.larder.past + [game.larder.this_week]
+    earlier + records == game.larder.past + [game.larder.this_week]
   }
 
   prove if year == calendar.year_of(game.week()) {
-    earlier.sum(page => larder.gain(page, crop)) + pages.sum(page => larder.gain(page, crop))
+    earlier.sum(record => larder.gain(record, crop))
+        + records.sum(record => larder.gain(record, crop))
       == count_of(game.larder.stored, crop)
   }
 
-  prove pages.sum(page => larder.gain(page, crop))
-    == pages.sum(page => page.picked.count(picked => picked == crop))
-      - pages.sum(page => count_of(page.eaten, crop))
-      - pages.sum(page => count_of(page.given, crop))
-      - pages.sum(page => count_of(page.spoiled, crop))
+  prove records.sum(record => larder.gain(record, crop))
+    == records.sum(record => record.picked.count(picked => picked == crop))
+      - records.sum(record => count_of(record.eaten, crop))
+      - records.sum(record => count_of(record.given, crop))
+      - records.sum(record => count_of(record.spoiled, crop))
   unpicked = game.unpicked.filter(lost => lost.crop == crop and calendar.year_of(lost.week) == year)
   Account {
     crop,
-    opening: earlier.sum(page => larder.gain(page, crop)),
-    picked: pages.sum(page => page.picked.count(picked => picked == crop)),
-    eaten: pages.sum(page => count_of(page.eaten, crop)),
-    given: pages.sum(page => count_of(page.given, crop)),
-    spoiled: pages.sum(page => count_of(page.spoiled, crop)),
+    opening: earlier.sum(record => larder.gain(record, crop)),
+    picked: records.sum(record => record.picked.count(picked => picked == crop)),
+    eaten: records.sum(record => count_of(record.eaten, crop)),
+    given: records.sum(record => count_of(record.given, crop)),
+    spoiled: records.sum(record => count_of(record.spoiled, crop)),
     unpicked: unpicked.sum(lost => lost.portions),
   }
 }
@@ -186,9 +187,9 @@ pub fn page(game: Game, year: Count) -> Text {
   require has_begun(game, year)
 
   start = (year - 1) * weeks_per_year
-  pages = ended_weeks(game, year)
-  full = pages.count(week => week.eaten.size == appetite)
-  so_far = if pages.size < weeks_per_year { " so far" } else { "" }
+  records = ended_weeks(game, year)
+  full = records.count(record => record.eaten.size == appetite)
+  so_far = if records.size < weeks_per_year { " so far" } else { "" }
   accounts = Crop.all
     .map(crop => account(game, year, crop))
     .filter(entry => entry.figures().any(figure => figure > 0))
@@ -196,12 +197,12 @@ pub fn page(game: Game, year: Count) -> Text {
     accounts.filter(entry => entry.surplus() >= glut_size).sorted_by(entry => -entry.surplus())
   var lines: List<Text> = [
     "== Notebook for year {year}{so_far} ==",
-    "The table was bare for {bare_weeks(game, year)} of {weeks(pages.size)}, and full for {full}.",
+    "The table was bare for {bare_weeks(game, year)} of {weeks(records.size)}, and full for {full}.",
     month_row(start),
-    table_row(pages),
+    table_row(records),
     "(# full, + something, . bare)",
     "",
-    gap_listing(pages, start),
+    gap_listing(records, start),
     listing("Gluts", gluts.map(entry => "{entry.crop.name} ({entry.surplus()} too many)")),
     "",
     ledger(accounts),

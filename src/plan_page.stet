@@ -3,7 +3,7 @@ import ./bed { BedNumber }
 import ./calendar { Week, week_of_year, weeks_per_year }
 import ./crops { Crop, habit }
 import ./game { Game, WeatherRecord }
-import ./larder { Page }
+import ./larder { FoodRecord }
 import ./notebook
 import ./plan { Entry }
 import ./weather { Weather, kills }
@@ -52,9 +52,10 @@ fn suggestion(crop: Crop, wanted: Week, now: Week, skies: [Weather]) -> Text? {
   "{crop.name} in {calendar.describe_weeks(first, last)}"
 }
 
-// What to sow for the first bare week that a sowing could still reach. The pages begin with `now`.
-fn advice(pages: [Page], now: Week, skies: [Weather]) -> Text? {
-  for offset, meals in pages {
+// What to sow for the first bare week that a sowing could still reach. The records begin with
+// `now`.
+fn advice(records: [FoodRecord], now: Week, skies: [Weather]) -> Text? {
+  for offset, meals in records {
     if not meals.is_bare() { continue }
     suggestions = Crop.all.filter_map(crop => suggestion(crop, now + offset, now, skies))
     if not suggestions.is_empty() {
@@ -120,18 +121,19 @@ pub fn page(game: Game, weather_now: Weather, like: WeatherRecord?) -> Text {
 
   now = game.week()
   year = imagine(game, week => supposed_weather(week, now, weather_now, like))
-  pages = year.after.larder.past[now..]
-  skies = List.filled_by(pages.size, later => supposed_weather(now + later, now, weather_now, like))
+  records = year.after.larder.past[now..]
+  skies =
+    List.filled_by(records.size, later => supposed_weather(now + later, now, weather_now, like))
   var lines: List<Text> = ["== Plan from {short_date(now)} ==", "       {notebook.month_row(now)}"]
   for number in 1..=8 { lines.push("Bed {number}  {bed_row(year.weekends, number)}") }
   lines.append([
-    "Table  {notebook.table_row(pages)}",
+    "Table  {notebook.table_row(records)}",
     "(Beds: * ripe, - growing. Table: # full, + something, . bare)",
     supposition(like),
     "",
-    notebook.gap_listing(pages, now),
+    notebook.gap_listing(records, now),
   ])
-  if advice(pages, now, skies) is some(line) { lines.push(line) }
+  if advice(records, now, skies) is some(line) { lines.push(line) }
   lines.push("")
   for number in 1..=8 {
     lines.append(notebook.bed_entry(number, bed_stories(game, year, number, skies)))

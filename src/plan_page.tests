@@ -182,7 +182,7 @@ test "an entry isn't taken for sown because the player sowed that crop just befo
 }
 
 // A table on which only these weeks are bare, counting from 0.
-fn bare_in(offsets: [Int]) -> List<Page> {
+fn bare_in(offsets: [Int]) -> List<FoodRecord> {
   List.filled_by(52, offset => week_of_meals(is_bare: offsets.has(offset)))
 }
 

@@ -158,16 +158,16 @@ fn describe_news(number: BedNumber, news: BedNews) -> Text {
 }
 
 fn describe_week(report: WeekReport) -> Text {
-  eaten = report.page.eaten
-  meals = if report.page.is_bare() {
+  eaten = report.food.eaten
+  meals = if report.food.is_bare() {
     "The table was bare."
   } else {
     "You ate {if eaten.size < appetite { "only " } else { "" }}{portions(eaten.size)}: {kitchen.menu(eaten)}."
   }
 
   var lines: List<Text> = [wrapped("Week {calendar.week_of_year(report.week)}. {meals}")]
-  if not report.page.spoiled.is_empty() {
-    lines.push("  " + wrapped("Spoiled and composted: {tally(report.page.spoiled)}.", "    "))
+  if not report.food.spoiled.is_empty() {
+    lines.push("  " + wrapped("Spoiled and composted: {tally(report.food.spoiled)}.", "    "))
   }
 
   for (number, news) in report.news { lines.push("  {describe_news(number, news)}") }

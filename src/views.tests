@@ -209,7 +209,7 @@ test "the larder lists food that will spoil in the same week in the order that i
     pea            11  1 week
     spinach         8  1 week
     """)
-  expect tally(game.end_week().page.eaten) == "6 pea, 8 spinach"
+  expect tally(game.end_week().food.eaten) == "6 pea, 8 spinach"
 }
 
 test "the family eats from the top of the larder's list, whatever was picked, put up or given" (
@@ -226,7 +226,7 @@ test "the family eats from the top of the larder's list, whatever was picked, pu
     }
 
     expect listed.size == game.larder.stored.size
-    eaten = game.end_week().page.eaten
+    eaten = game.end_week().food.eaten
     expect eaten.map(portion => kitchen.ingredient(portion)) == listed.first_items(14)
   }
 }
