@@ -1,11 +1,12 @@
 // The annual notebook: a year's gaps, its gluts, and what each bed has grown.
 import unicode
 import ./bed { Bed, Planting }
-import ./calendar { Week, describe_span, weeks_per_year }
+import ./calendar { weeks_per_year }
 import ./crops { Crop, habit }
 import ./game { Count, Game }
 import ./larder { FoodRecord, appetite, count_of }
-import ./wording { life_story, weeks, wrapped }
+import ./wording { life_story, listing, weeks, wrapped }
+import ./year_chart { gap_listing, month_row, table_row }
 
 // A crop is a glut if this many portions of it were given away or composted in the year.
 const glut_size = 15
@@ -26,48 +27,6 @@ pub fn bare_weeks(game: Game, year: Count) -> Size {
   )
 
   ended_weeks(game, year).count(record => record.is_bare())
-}
-
-fn mark(record: FoodRecord) -> Str {
-  if record.is_bare() { "." } else if record.eaten.size < appetite { "+" } else { "#" }
-}
-
-// Each month's name over its first week, in a row of 52 weeks.
-pub fn month_row(start: Week) -> Text {
-  var row = ""
-  for column in 0..weeks_per_year {
-    week = calendar.week_of_year(start + column)
-    month = calendar.month_of(week)
-    if month.first_week == week { row = row.pad_end(column) + month.title[..3] }
-  }
-
-  row
-}
-
-pub fn table_row(records: [FoodRecord]) -> Text { records.map(record => mark(record)).join("") }
-
-// Each run of bare weeks, as the numbers of its first and last record, counting from 1.
-fn gaps(records: [FoodRecord]) -> List<(Int, Int)> {
-  var runs = List<(Int, Int)>()
-  for index, record in records {
-    if not record.is_bare() { continue }
-    if edit runs.last() is some(run) and run.1 == index {
-      run.1 += 1
-    } else {
-      runs.push((index + 1, index + 1))
-    }
-  }
-
-  runs
-}
-
-// The gaps in up to 52 weeks, which begin with `start`. A year's end splits a gap.
-pub fn gap_listing(records: [FoodRecord], start: Week) -> Text {
-  gone = calendar.week_of_year(start) - 1
-  this_year = records.first_items(weeks_per_year - gone)
-  spans = gaps(this_year).map(((first, last)) => describe_span(gone + first, gone + last))
-    + gaps(records[this_year.size..]).map(((first, last)) => describe_span(first, last))
-  listing("Gaps", spans)
 }
 
 // What became of one crop in one year. `unpicked` rotted in the beds, and was composted too.
@@ -177,10 +136,6 @@ pub fn bed_entry(number: Int, stories: [Text]) -> List<Text> {
     label = if at == 0 { "Bed {number}" } else { "" }
     label.pad_end(7) + wrapped(stories[at], " ".repeat(9))
   })
-}
-
-fn listing(title: Str, items: [Text]) -> Text {
-  wrapped("{title}: {if items.is_empty() { "none" } else { items.join(", ") }}.")
 }
 
 pub fn page(game: Game, year: Count) -> Text {

@@ -1,5 +1,5 @@
 import random
-import ./helpers { all_plantings, busy_game, wait, wait_until, week_of_meals }
+import ./helpers { all_plantings, busy_game, wait, wait_until }
 
 // A year of leeks, and then onions that last into the next.
 fn sample_game() -> Game {
@@ -60,12 +60,6 @@ test "this weekend's work is already in the notebook" {
   _ = game.work(:harvest(1))
   _ = game.work(:give(:leek, 3))
   expect account(game, 1, :leek).figures() == [0, 20, 0, 3, 0, 17, 0]
-}
-
-test "the gaps are exactly the runs of bare weeks" (is_bare: List<Bool>) {
-  runs = gaps(is_bare.map(bare => week_of_meals(bare)))
-  for index, bare in is_bare { expect bare == runs.any(run => run.0 <= index + 1 <= run.1) }
-  for at in 1..runs.size { expect runs[at - 1].1 + 1 < runs[at].0 }
 }
 
 test "each year carries in what the last one stored, and together they match the beds' records" {

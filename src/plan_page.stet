@@ -9,6 +9,7 @@ import ./plan { Entry }
 import ./weather { Weather, kills }
 import ./wording { life_story, short_date, wrapped }
 import ./year_ahead { Weekend, Year, imagine, supposed_weather }
+import ./year_chart { gap_listing, month_row, table_row }
 
 fn bed_row(weekends: [Weekend], number: BedNumber) -> Text {
   marks = weekends.map(weekend => {
@@ -124,14 +125,14 @@ pub fn page(game: Game, weather_now: Weather, like: WeatherRecord?) -> Text {
   records = year.after.larder.past[now..]
   skies =
     List.filled_by(records.size, later => supposed_weather(now + later, now, weather_now, like))
-  var lines: List<Text> = ["== Plan from {short_date(now)} ==", "       {notebook.month_row(now)}"]
+  var lines: List<Text> = ["== Plan from {short_date(now)} ==", "       {month_row(now)}"]
   for number in 1..=8 { lines.push("Bed {number}  {bed_row(year.weekends, number)}") }
   lines.append([
-    "Table  {notebook.table_row(records)}",
+    "Table  {table_row(records)}",
     "(Beds: * ripe, - growing. Table: # full, + something, . bare)",
     supposition(like),
     "",
-    notebook.gap_listing(records, now),
+    gap_listing(records, now),
   ])
   if advice(records, now, skies) is some(line) { lines.push(line) }
   lines.push("")

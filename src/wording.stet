@@ -31,6 +31,11 @@ pub fn wrapped(line: Str, indent: Str = "  ") -> Text {
   wrapping.at_spaces(line, width, piece => F64(piece.size)).join("\n{indent}")
 }
 
+// Such as "Gaps: week 4, week 9." or "Gaps: none."
+pub fn listing(title: Str, items: [Text]) -> Text {
+  wrapped("{title}: {if items.is_empty() { "none" } else { items.join(", ") }}.")
+}
+
 // Such as "12 kale, 3 leek".
 pub fn tally(food: [Portion]) -> Text {
   crops_in(food).map(crop => "{count_of(food, crop)} {crop.name}").join(", ")
