@@ -132,6 +132,20 @@ pub spec fn Bed.rotted(self) -> Int {
 
 pub fn Bed.ripe(self) -> Size { @planting?.ripe else 0 }
 
+// A crop that a bed has had. One that's still growing has no ending.
+pub data Life { planting: read Planting, ending: Ending? }
+
+// The crops in the bed's history, and then any that's growing now.
+pub fn Bed.lives(self) -> List<Life> {
+  var lives = List<Life>()
+  for past in @history {
+    lives.push(Life { planting: past.planting, ending: past.ending })
+  }
+
+  if @planting is some(planting) { lives.push(Life { planting, ending: none }) }
+  lives
+}
+
 pub fn Bed.weed(edit self) {
   claim self == Bed { ..old self, soil: (old @soil).weeded() }
 

@@ -1,11 +1,12 @@
 // The annual notebook: a year's gaps, its gluts, and what each bed has grown.
 import unicode
 import ./bed { Bed, Planting }
+import ./bed_stories { bed_entry, life_story }
 import ./calendar { weeks_per_year }
 import ./crops { Crop, habit }
 import ./game { Count, Game }
 import ./larder { FoodRecord, appetite, count_of }
-import ./wording { life_story, listing, weeks, wrapped }
+import ./wording { listing, weeks }
 import ./year_chart { gap_listing, month_row, table_row }
 
 // A crop is a glut if this many portions of it were given away or composted in the year.
@@ -111,13 +112,8 @@ fn grew_in(planting: Planting, year: Count) -> Bool {
 
 // The year's crops in full, and then the three years before it by name, to help with rotation.
 fn bed_history(number: Int, bed: Bed, year: Count) -> List<Text> {
-  var stories = bed.history
-    .filter(past => grew_in(past.planting, year))
-    .map(past => life_story(past.planting, past.ending))
-  if bed.planting is some(planting) and grew_in(planting, year) {
-    stories.push(life_story(planting, none))
-  }
-
+  var stories =
+    bed.lives().filter(life => grew_in(life.planting, year)).map(life => life_story(life))
   if stories.is_empty() { stories.push("fallow") }
   earlier = bed.history
     .map(past => past.planting)
@@ -129,13 +125,6 @@ fn bed_history(number: Int, bed: Bed, year: Count) -> List<Text> {
   }
 
   bed_entry(number, stories)
-}
-
-pub fn bed_entry(number: Int, stories: [Text]) -> List<Text> {
-  List.filled_by(stories.size, at => {
-    label = if at == 0 { "Bed {number}" } else { "" }
-    label.pad_end(7) + wrapped(stories[at], " ".repeat(9))
-  })
 }
 
 pub fn page(game: Game, year: Count) -> Text {

@@ -1,13 +1,13 @@
 // The page that shows how the year ahead would go.
 import ./bed { BedNumber }
+import ./bed_stories { bed_entry, life_story }
 import ./calendar { Week, week_of_year, weeks_per_year }
 import ./crops { Crop, habit }
 import ./game { Game, WeatherRecord }
 import ./larder { FoodRecord }
-import ./notebook
 import ./plan { Entry }
 import ./weather { Weather, kills }
-import ./wording { life_story, short_date, wrapped }
+import ./wording { short_date, wrapped }
 import ./year_ahead { Weekend, Year, imagine, supposed_weather }
 import ./year_chart { gap_listing, month_row, table_row }
 
@@ -78,11 +78,9 @@ fn why_unsown(entry: Entry, now: Week, skies: [Weather]) -> Text {
 }
 
 // The bed's crops from today's on, and then its entries that weren't sown.
-fn bed_stories(game: Game, year: Year, number: BedNumber, skies: [Weather]) -> List<Text> {
-  bed = year.after.bed(number)
-  ended = bed.history[game.bed(number).history.size..]
-  var stories = ended.map(past => life_story(past.planting, past.ending))
-  if bed.planting is some(planting) { stories.push(life_story(planting, none)) }
+fn stories_ahead(game: Game, year: Year, number: BedNumber, skies: [Weather]) -> List<Text> {
+  already_gone = game.bed(number).history.size
+  var stories = year.after.bed(number).lives()[already_gone..].map(life => life_story(life))
   for entry in game.plan.entries {
     if entry.bed == number and not was_sown(entry, year) {
       week = week_of_year(entry.week)
@@ -137,7 +135,7 @@ pub fn page(game: Game, weather_now: Weather, like: WeatherRecord?) -> Text {
   if advice(records, now, skies) is some(line) { lines.push(line) }
   lines.push("")
   for number in 1..=8 {
-    lines.append(notebook.bed_entry(number, bed_stories(game, year, number, skies)))
+    lines.append(bed_entry(number, stories_ahead(game, year, number, skies)))
   }
 
   lines.join("\n")

@@ -2,6 +2,7 @@ import random
 import ./almanac
 import ./bed { Bed }
 import ./helpers { planned_game, typed, wait, week_of_meals }
+import ./notebook
 
 fn plan_after(seed: u32, lines: Str) -> Text {
   var game = Game(seed)

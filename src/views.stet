@@ -1,6 +1,7 @@
 // The pages that show the garden as it is now.
 import unicode
 import ./bed { Bed, BedNumber, Planting }
+import ./bed_stories { life_story }
 import ./calendar
 import ./crops { Crop, Family, habit }
 import ./game { Game }
@@ -9,7 +10,7 @@ import ./larder { appetite }
 import ./plan { Entry }
 import ./soil { Level, Soil, enough, is_low, seeding_cover }
 import ./weather { Weather }
-import ./wording { date, hours, life_story, notable_loss, portions, tally, weeks, wrapped }
+import ./wording { date, hours, notable_loss, portions, tally, weeks, wrapped }
 
 // The warning about weeds begins at this cover, which leaves at least a weekend to pull them.
 const flowering_cover = seeding_cover - 10
@@ -168,8 +169,7 @@ pub fn bed_page(number: BedNumber, bed: Bed) -> Text {
       + "weed seeds {reading(soil.weed_seeds)}. Weeds cover {soil.weed_cover}%.",
     "Pests: {if pests.is_empty() { "only traces" } else { pests.join(", ") }}.",
   ]
-  for past in bed.history { lines.push("- {life_story(past.planting, past.ending)}") }
-  if bed.planting is some(planting) { lines.push("- {life_story(planting, none)}") }
+  for life in bed.lives() { lines.push("- {life_story(life)}") }
   lines.map(line => wrapped(line)).join("\n")
 }
 

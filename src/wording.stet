@@ -1,6 +1,5 @@
 // Phrases that several of the game's pages share.
 import unicode/wrapping
-import ./bed { Ending, Planting, Setback }
 import ./calendar { Week }
 import ./larder { Portion, count_of, crops_in }
 
@@ -39,34 +38,6 @@ pub fn listing(title: Str, items: [Text]) -> Text {
 // Such as "12 kale, 3 leek".
 pub fn tally(food: [Portion]) -> Text {
   crops_in(food).map(crop => "{count_of(food, crop)} {crop.name}").join(", ")
-}
-
-// Such as "lost 12% to weeds, 30% to clubroot".
-pub fn setbacks(planting: Planting) -> Text? {
-  notable = Setback.all.filter(setback => planting.loss(setback) >= notable_loss)
-  if notable.is_empty() { return none }
-  losses = notable.map(setback => {
-    cause = if setback == :pests { planting.crop.family.pest } else { setback.name }
-    "{planting.loss(setback)}% to {cause}"
-  })
-
-  "lost " + losses.join(", ")
-}
-
-// One line of a bed's history. A crop that's still growing has no ending.
-pub fn life_story(planting: Planting, ending: Ending?) -> Text {
-  sown = if planting.sown < 0 { "inherited" } else { "sown {short_date(planting.sown)}" }
-  var facts: List<Text> = ["{planting.picked} picked"]
-  if planting.rotted > 0 { facts.push("{planting.rotted} rotted") }
-  if setbacks(planting) is some(losses) { facts.push(losses) }
-  match ending {
-    none => facts.push("still growing")
-    some(:frozen) => facts.push("killed by frost")
-    some(:cleared) => facts.push("pulled up")
-    some(:finished) => {}
-  }
-
-  "{planting.crop.name} ({sown}): {facts.join("; ")}"
 }
 
 expect date(60) == "Year 2, week 9 (May)"
