@@ -2,7 +2,7 @@
 import bytes { Bytes }
 import random
 import ./bed { Bed, BedNumber, Waste }
-import ./calendar { Week, WeekOfYear, weeks_per_year }
+import ./calendar { Week, WeekOfYear }
 import ./compost { CompostHeap }
 import ./crops { Crop, Family, preserve_for }
 import ./larder { Larder, FoodRecord, count_of }
@@ -84,25 +84,6 @@ pub fn Game.week(self) -> Size { @larder.week() }
 
 // The weather of the week that this weekend begins.
 pub fn Game.weather(self) -> Weather { forecast(@seed, @week()) }
-
-// A year's weather from its week 1 on, as far as the player has had it.
-pub data WeatherRecord { year: Count, weeks: List<Weather> }
-
-// It comes from the seed, so a saved game needs no record of it.
-pub fn Game.weather_record(self, year: Count) -> WeatherRecord {
-  require year <= calendar.year_of(@week())
-  claim result.year == year and (year - 1) * 52 + result.weeks.size == min(year * 52, @week() + 1)
-  claim every index in 0..result.weeks.size {
-    result.weeks[index] == forecast(@seed, (year - 1) * 52 + index)
-  }
-
-  // Even for a year that isn't over, it never looks past this week.
-  claim before forecast(_, week) { week <= @week() }
-
-  first = (year - 1) * weeks_per_year
-  weeks_had = min(@week() - first + 1, weeks_per_year)
-  WeatherRecord { year, weeks: List.filled_by(weeks_had, index => forecast(@seed, first + index)) }
-}
 
 pub fn Game.bed(self, number: BedNumber) -> read Bed { @beds[number - 1] }
 

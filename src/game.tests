@@ -184,15 +184,6 @@ test "a week can pass under other weather than the forecast's" {
   expect game.bed(2).history.last()?.ending == :frozen and game.hours_left == 3
 }
 
-test "each year's record has just the weather that the player has had in it" (seed: u32) {
-  var game = Game(seed), seen = List<Weather>()
-  for _ in 0..=2 * 52 {
-    seen.push(game.weather())
-    for index, weeks in seen.chunks(52) { expect game.weather_record(index + 1).weeks == weeks }
-    wait(edit game, 1)
-  }
-}
-
 test "the plan is the same whatever weather the later weeks will really have" (
   seed: u32,
   weeks: u8,

@@ -4,8 +4,9 @@ import ./calendar { Week }
 import ./commands
 import ./crops { Crop }
 import ./game { Game, Job }
-import ./larder { FoodRecord, Portion }
 import ./session
+import ./supposed_weather { SupposedWeather, WeatherRecord }
+import ./weather { Weather }
 
 // Types the lines that semicolons divide, and returns the reply to the last.
 pub fn typed(edit game: Game, lines: Str) -> Text {
@@ -28,19 +29,16 @@ pub fn seed_where(is_wanted: fn(u32) -> Bool, from: u32 = 0) -> u32 {
   seed
 }
 
+// Supposes any weather at all for the week `now` and the 52 after it.
+pub fn supposing(now: Week, weather_in: fn(Week) -> Weather) -> SupposedWeather {
+  weeks = List.filled_by(52, index => weather_in(calendar.next_time(index + 1, now + 1)))
+  SupposedWeather { now, weather_now: weather_in(now), like: WeatherRecord { year: 1, weeks } }
+}
+
 // Every crop that the garden has had, whether it has ended or still stands.
 pub fn all_plantings(game: Game) -> List<Planting> {
   game.beds.flat_map(bed => bed.history.map(past => past.planting))
     + game.beds.filter_map(bed => bed.planting)
-}
-
-// The larder's record of a week in which the family ate one portion, or nothing.
-pub fn week_of_meals(is_bare: Bool) -> FoodRecord {
-  if is_bare {
-    FoodRecord {}
-  } else {
-    FoodRecord { eaten: [Portion { crop: :leek, good_through: 0 }] }
-  }
 }
 
 // Most random jobs are refused, so this player keeps trying until the hours are gone.

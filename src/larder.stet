@@ -58,6 +58,15 @@ pub fn Larder.new() -> Larder { Larder {} }
 
 pub fn Larder.week(self) -> Size { @past.size }
 
+pub fn Larder.bare_weeks_from(self, first: Week) -> List<Week> {
+  var weeks = List<Week>()
+  for week in first..@week() {
+    if @past[week].is_bare() { weeks.push(week) }
+  }
+
+  weeks
+}
+
 pub fn Larder.add(edit self, crop: Crop, count: Size) {
   claim @past == old @past
   claim @this_week.picked == old @this_week.picked + List.filled(count, crop)

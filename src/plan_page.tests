@@ -1,8 +1,9 @@
 import random
 import ./almanac
 import ./bed { Bed }
-import ./helpers { planned_game, typed, wait, week_of_meals }
+import ./helpers { planned_game, supposing, typed, wait }
 import ./notebook
+import ./weather { Weather }
 
 fn plan_after(seed: u32, lines: Str) -> Text {
   var game = Game(seed)
@@ -182,21 +183,16 @@ test "an entry isn't taken for sown because the player sowed that crop just befo
     """)
 }
 
-// A table on which only these weeks are bare, counting from 0.
-fn bare_in(offsets: [Int]) -> List<FoodRecord> {
-  List.filled_by(52, offset => week_of_meals(is_bare: offsets.has(offset)))
-}
-
-const mild_year: List<Weather> = List.filled(52, Weather.mild)
+fn mild_from(now: Week) -> SupposedWeather { supposing(now, _ => :mild) }
 
 test "bare weeks that no sowing can reach are passed over, and may leave no advice" {
-  expect advice(bare_in([0, 3]), 0, mild_year) is none
-  expect advice(bare_in([0, 3, 4, 5]), 0, mild_year) == "To fill week 5, try: radish in week 1."
-  expect advice(bare_in([10, 15]), 37, mild_year) is none
+  expect advice([0, 3], mild_from(0)) is none
+  expect advice([0, 3, 4, 5], mild_from(0)) == "To fill week 5, try: radish in week 1."
+  expect advice([47, 52], mild_from(37)) is none
 }
 
 test "the sowing may be this year's or next year's, and a long list is wrapped" {
-  expect advice(bare_in([30]), 30, mild_year) == """
+  expect advice([60], mild_from(30)) == """
     To fill week 9, try: radish in weeks 3-5, fava in weeks 31-33, spinach in
       weeks 1-3.
     """
@@ -209,12 +205,13 @@ test "with no frost, a suggestion has just the weeks that the almanac's columns 
       .filter_map(word => word.to_int())
     else panic("four numbers")
   for now in 0..52 {
+    mild = mild_from(now)
     for wanted in now..now + 52 {
       weeks = List.filled_by(52, offset => now + offset).filter(week => {
         from <= week % 52 + 1 <= to and week + ripens <= wanted < week + ripens + bears
       })
 
-      expect weeks_to_sow(crop, wanted, now, mild_year) == weeks
+      expect weeks_to_sow(crop, wanted, mild) == weeks
       for at in 1..weeks.size { expect weeks[at] % 52 == weeks[at - 1] % 52 + 1 }
     }
   }
@@ -281,8 +278,7 @@ fn drawn_skies(seed: u32) -> List<Weather> {
 
 // The page under these skies, which begin with this week's.
 fn page_under(game: Game, skies: [Weather]) -> Text {
-  weeks = List.filled_by(52, index => skies[(index - game.week()).floor_mod(52)])
-  page(game, skies[0], WeatherRecord { year: 1, weeks })
+  page(game, supposing(game.week(), week => skies[(week - game.week()) % 52]))
 }
 
 // Really grows the crop, and returns the weekends on which it can be picked, counting from 0.
@@ -415,7 +411,7 @@ fn expect_rows_come_true(take game: Game, command: Str, skies: [Weather]) {
   shown = typed(edit game, command)
   expect game == before and shown.lines().all(line => line.size <= 80)
   now = game.week()
-  for offset, weekend in imagine(game, week => skies[week - now]).weekends {
+  for offset, weekend in imagine(game, supposing(now, week => skies[week - now])).weekends {
     ripe = game.beds.map(bed => bed.ripe())
     for job in weekend.jobs { _ = game.work(job) }
     for index, bed in game.beds {

@@ -11,6 +11,7 @@ import ./larder { appetite }
 import ./notebook
 import ./plan { Entry }
 import ./plan_page
+import ./supposed_weather { SupposedWeather }
 import ./views
 import ./wording { hours, notable_loss, portions, short_date, tally, weeks, wrapped }
 import ./weather
@@ -260,8 +261,7 @@ pub fn reply(edit game: Game, command: Command) -> Text {
     }
     :look_ahead(some(year)) | :notebook(some(year)) if not notebook.has_begun(game, year) =>
       "Year {year} hasn't begun."
-    :look_ahead(like_year) =>
-      plan_page.page(game, game.weather(), like_year.map(year => game.weather_record(year)))
+    :look_ahead(like_year) => plan_page.page(game, SupposedWeather(game, like_year))
     :look => views.garden(game)
     :inspect(number) => views.bed_page(number, game.bed(number))
     :soil => views.soil_survey(game)

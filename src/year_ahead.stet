@@ -1,40 +1,16 @@
 // Plays the next 52 weeks on a copy of the game, as an imagined gardener would.
 import ./bed { BedNumber }
-import ./calendar { Week, WeekOfYear, weeks_per_year }
+import ./calendar { weeks_per_year }
 import ./crops { fresh_weeks }
-import ./game { Game, Job, WeatherRecord }
+import ./game { Game, Job }
 import ./larder { crops_in }
 import ./plan { Entry }
 import ./soil { is_low }
+import ./supposed_weather { SupposedWeather }
 import ./weather { Weather }
 
 // The gardener weeds a bed from this cover on.
 const weedy_cover = 30
-
-table usual_weather(week: WeekOfYear) -> Weather {
-  5..=34 => :mild
-  _      => :frost
-}
-
-// The weather that the plan supposes for a week, when it's made in the week `now`. The record of a
-// year that isn't over stops at this week, and the usual weather stands in for the rest.
-pub fn supposed_weather(
-  week: Week,
-  now: Week,
-  weather_now: Weather,
-  like: WeatherRecord? = none,
-) -> Weather {
-  // This week keeps its own weather, and any other takes that of the recorded week with its number.
-  claim if week == now {
-    result == weather_now
-  } else if like is some(record) and week.floor_mod(52) < record.weeks.size {
-    result == record.weeks[week.floor_mod(52)]
-  }
-
-  if week == now { return weather_now }
-  number = calendar.week_of_year(week)
-  like?.weeks.get(number - 1) else usual_weather(number)
-}
 
 // The beds that have a crop, beginning with the one that has the fewest weeks left.
 fn harvest_order(game: Game) -> List<BedNumber> {
@@ -121,25 +97,25 @@ fn work_weekend(edit game: Game, weather: Weather) -> Weekend {
 pub data Year { weekends: List<Weekend>, after: Game }
 
 // The game after a player has done each weekend's jobs, and let its week pass.
-spec fn after_weeks(start: Game, weekends: [Weekend], weather_in: fn(Week) -> Weather) -> Game? {
+spec fn after_weeks(start: Game, weekends: [Weekend], supposed: SupposedWeather) -> Game? {
   weekend = weekends.last() else return start
-  before = try after_weeks(start, weekends[..weekends.size - 1], weather_in)
+  before = try after_weeks(start, weekends[..weekends.size - 1], supposed)
   game = try after_jobs(before, weekend.jobs)
-  after_week(game, weather_in(game.week()), weather_in(game.week() + 1))
+  after_week(game, supposed.in_week(game.week()), supposed.in_week(game.week() + 1))
 }
 
-pub fn imagine(take game: Game, weather_in: fn(Week) -> Weather) -> Year {
+pub fn imagine(take game: Game, supposed: SupposedWeather) -> Year {
   // A player who did the same jobs in that weather would have none refused, and end up just here.
-  claim after_weeks(old game, result.weekends, weather_in) == result.after
+  claim after_weeks(old game, result.weekends, supposed) == result.after
   claim result.weekends.size == 52 and result.after.week() == (old game).week() + 52
 
   var weekends = List<Weekend>()
   for _ in 0..weeks_per_year {
-    invariant after_weeks(old game, weekends, weather_in) == game
+    invariant after_weeks(old game, weekends, supposed) == game
 
-    weather = weather_in(game.week())
+    weather = supposed.in_week(game.week())
     weekends.push(work_weekend(edit game, weather))
-    _ = game.pass_week(weather, weather_in(game.week() + 1))
+    _ = game.pass_week(weather, supposed.in_week(game.week() + 1))
   }
 
   Year { weekends, after: game }

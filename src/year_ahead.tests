@@ -1,6 +1,6 @@
 import ./commands
 import ./crops { Crop }
-import ./helpers { planned_game, typed }
+import ./helpers { planned_game, supposing, typed }
 
 // The jobs that the gardener would do this weekend, in seed 1's garden after these lines.
 fn jobs_after(lines: Str) -> List<Job> {
@@ -8,21 +8,6 @@ fn jobs_after(lines: Str) -> List<Job> {
   _ = typed(edit game, lines)
   weather = game.weather()
   work_weekend(edit game, weather).jobs
-}
-
-test "this week has its own weather, and then weeks 5 to 34 are mild and the rest are frost" {
-  now = each(0, 20, 60)
-  for week in now..=now + 52 {
-    expected: Weather = if week == now {
-      :wet
-    } else if 5 <= week % 52 + 1 <= 34 {
-      :mild
-    } else {
-      :frost
-    }
-
-    expect supposed_weather(week, now, :wet) == expected
-  }
 }
 
 test "the gardener feeds the family, and then sows what's due until the hours are gone" {
@@ -53,7 +38,7 @@ test "the gardener's year has 52 weeks, and a gift made today earns an hour in t
   var game = Game(1)
   _ = typed(edit game, "harvest 1; give leek 15")
   for number in 3..=8 { _ = game.pencil_in(number, :pea, 2) }
-  year = imagine(game, week => supposed_weather(week, 0, :mild))
+  year = imagine(game, SupposedWeather { now: 0, weather_now: :mild })
   expect year.weekends.size == 52 and year.after.week() == 52
   expect year.weekends[1].jobs == [:harvest(1), :sow(3, :pea), :sow(4, :pea)]
   expect year.weekends[2].jobs == [:sow(5, :pea), :sow(6, :pea)]
@@ -129,7 +114,7 @@ test "given the real weather, the gardener's year is the one that a player gets 
   weeks: u8,
 ) {
   var game = planned_game(seed, weeks)
-  year = imagine(game, week => weather.forecast(seed, week))
+  year = imagine(game, supposing(game.week(), week => weather.forecast(seed, week)))
   for weekend in year.weekends {
     for job in weekend.jobs {
       expect commands.parse(first_accepted(edit game) else "look") == :work([job])

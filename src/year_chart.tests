@@ -1,4 +1,13 @@
-import ./helpers { week_of_meals }
+import ./larder { Portion }
+
+// The larder's record of a week in which the family ate one portion, or nothing.
+fn week_of_meals(is_bare: Bool) -> FoodRecord {
+  if is_bare {
+    FoodRecord {}
+  } else {
+    FoodRecord { eaten: [Portion { crop: :leek, good_through: 0 }] }
+  }
+}
 
 test "the gaps are exactly the runs of bare weeks, split at each year's end" (
   is_bare: List<Bool>,
