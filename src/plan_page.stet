@@ -1,8 +1,8 @@
 // The page that shows how the year ahead would go.
+import ./advice { Advice }
 import ./bed { BedNumber }
 import ./bed_stories { bed_entry, life_story }
-import ./calendar { Week, week_of_year, weeks_per_year }
-import ./crops { Crop, habit }
+import ./calendar { week_of_year, weeks_per_year }
 import ./game { Game }
 import ./plan { Entry }
 import ./supposed_weather { SupposedWeather, WeatherRecord }
@@ -25,64 +25,18 @@ fn bed_row(weekends: [Weekend], number: BedNumber) -> Text {
   marks.join("")
 }
 
-// The weeks from now on in which the crop could be sown, to be bearing in the week `wanted`. That
-// week's own weather doesn't matter, since picking comes first.
-fn weeks_to_sow(crop: Crop, wanted: Week, supposed: SupposedWeather) -> List<Week> {
-  claim every sown in result {
-    supposed.now <= sown < wanted
-      and every week in sown..wanted { not kills(supposed.in_week(week), crop.hardiness) }
-  }
+// Such as "To fill week 12, try: radish in weeks 6-8, spinach in weeks 2-6."
+fn advice_line(found: Advice) -> Text {
+  sowings = found.suggestions.map(suggestion => {
+    weeks = calendar.describe_weeks(week_of_year(suggestion.first), week_of_year(suggestion.last))
+    "{suggestion.crop.name} in {weeks}"
+  })
 
-  growth = habit(crop)
-  var weeks = List<Week>()
-  for sown in max(supposed.now, wanted - growth.lifespan() + 1)..wanted - growth.ripens + 1 {
-    if crop.can_be_sown(week_of_year(sown)) and survives(crop, sown, wanted, supposed) {
-      weeks.push(sown)
-    }
-  }
-
-  weeks
-}
-
-fn survives(crop: Crop, sown: Week, until: Week, supposed: SupposedWeather) -> Bool {
-  for week in sown..until {
-    if kills(supposed.in_week(week), crop.hardiness) { return false }
-  }
-
-  true
-}
-
-// Such as "radish in weeks 6-8". No crop bears for as long as it's out of season, so its sowing
-// weeks are always one run.
-fn suggestion(crop: Crop, wanted: Week, supposed: SupposedWeather) -> Text? {
-  weeks = weeks_to_sow(crop, wanted, supposed)
-  (first, last) = (week_of_year(try weeks.first()), week_of_year(try weeks.last()))
-  "{crop.name} in {calendar.describe_weeks(first, last)}"
-}
-
-// What to sow for the first of the bare weeks that a sowing could still reach.
-fn advice(bare_weeks: [Week], supposed: SupposedWeather) -> Text? {
-  for week in bare_weeks {
-    suggestions = Crop.all.filter_map(crop => suggestion(crop, week, supposed))
-    if not suggestions.is_empty() {
-      return wrapped("To fill week {week_of_year(week)}, try: {suggestions.join(", ")}.")
-    }
-  }
-
-  none
+  wrapped("To fill week {week_of_year(found.bare_week)}, try: {sowings.join(", ")}.")
 }
 
 fn was_sown(entry: Entry, year: Year) -> Bool {
   year.weekends.any(weekend => weekend.jobs.has(:sow(entry.bed, entry.crop)))
-}
-
-// Whether the weather would kill the entry's crop on each of the plan's weekends from its week on.
-fn is_held_up(entry: Entry, supposed: SupposedWeather) -> Bool {
-  for week in max(entry.week, supposed.now)..supposed.now + weeks_per_year {
-    if not kills(supposed.in_week(week), entry.crop.hardiness) { return false }
-  }
-
-  true
 }
 
 // The bed's crops from today's on, and then its entries that weren't sown.
@@ -97,7 +51,12 @@ fn stories_ahead(
   for entry in game.plan.entries {
     if entry.bed == number and not was_sown(entry, year) {
       week = week_of_year(entry.week)
-      reason = if is_held_up(entry, supposed) { "held up by frost" } else { "no room or time" }
+      reason = if advice.is_held_up(entry, supposed) {
+        "held up by frost"
+      } else {
+        "no room or time"
+      }
+
       stories.push("{entry.crop.name} (penciled in for week {week}): {reason}")
     }
   }
@@ -124,7 +83,7 @@ pub fn page(game: Game, supposed: SupposedWeather) -> Text {
   claim never uses weather.forecast
 
   // The page's weather kills no suggested sowing before the week that it's meant to fill.
-  claim every weeks_to_sow(crop, wanted, _) returned weeks {
+  claim every advice.weeks_to_sow(crop, wanted, _) returned weeks {
     every sown in weeks {
       every week in sown..wanted { not kills(supposed.in_week(week), crop.hardiness) }
     }
@@ -142,7 +101,8 @@ pub fn page(game: Game, supposed: SupposedWeather) -> Text {
     "",
     gap_listing(records, now),
   ])
-  if advice(year.after.larder.bare_weeks_from(now), supposed) is some(line) { lines.push(line) }
+  bare_weeks = year.after.larder.bare_weeks_from(now)
+  if advice.to_fill(bare_weeks, supposed) is some(found) { lines.push(advice_line(found)) }
   lines.push("")
   for number in 1..=8 {
     lines.append(bed_entry(number, stories_ahead(game, year, number, supposed)))

@@ -1,6 +1,6 @@
 import random
-import ./almanac
 import ./bed { Bed }
+import ./crops { Crop }
 import ./helpers { planned_game, supposing, typed, wait }
 import ./notebook
 import ./weather { Weather }
@@ -183,38 +183,12 @@ test "an entry isn't taken for sown because the player sowed that crop just befo
     """)
 }
 
-fn mild_from(now: Week) -> SupposedWeather { supposing(now, _ => :mild) }
-
-test "bare weeks that no sowing can reach are passed over, and may leave no advice" {
-  expect advice([0, 3], mild_from(0)) is none
-  expect advice([0, 3, 4, 5], mild_from(0)) == "To fill week 5, try: radish in week 1."
-  expect advice([47, 52], mild_from(37)) is none
-}
-
 test "the sowing may be this year's or next year's, and a long list is wrapped" {
-  expect advice([60], mild_from(30)) == """
+  found = advice.to_fill([60], supposing(30, _ => :mild)) else panic("the week is in reach")
+  expect advice_line(found) == """
     To fill week 9, try: radish in weeks 3-5, fava in weeks 31-33, spinach in
       weeks 1-3.
     """
-}
-
-test "with no frost, a suggestion has just the weeks that the almanac's columns allow" {
-  row = almanac.overview().lines()[each(1..=17)].words().map(word => Text(word))
-  crop = Crop.from_name(row[0]) else panic("the row is a crop's")
-  [from, to, ripens, bears] = "{row[2]}-{row[3]}-{row[4]}".split('-')
-      .filter_map(word => word.to_int())
-    else panic("four numbers")
-  for now in 0..52 {
-    mild = mild_from(now)
-    for wanted in now..now + 52 {
-      weeks = List.filled_by(52, offset => now + offset).filter(week => {
-        from <= week % 52 + 1 <= to and week + ripens <= wanted < week + ripens + bears
-      })
-
-      expect weeks_to_sow(crop, wanted, mild) == weeks
-      for at in 1..weeks.size { expect weeks[at] % 52 == weeks[at - 1] % 52 + 1 }
-    }
-  }
 }
 
 // The page's "To fill" line, unwrapped.
