@@ -15,6 +15,12 @@ pub fn typed(edit game: Game, lines: Str) -> Text {
   text
 }
 
+// The plan for a new garden, once these lines have been typed.
+pub fn plan_after(seed: u32, lines: Str) -> Text {
+  var game = Game(seed)
+  typed(edit game, "{lines}; plan")
+}
+
 // Lets weeks pass with no work done, whatever the news or the warnings.
 pub fn wait(edit game: Game, weeks: Int) {
   for _ in 0..weeks { _ = game.end_week() }

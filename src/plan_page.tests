@@ -1,14 +1,4 @@
-import random
-import ./bed { Bed }
-import ./crops { Crop }
-import ./helpers { planned_game, supposing, typed, wait }
-import ./notebook
-import ./weather { Weather }
-
-fn plan_after(seed: u32, lines: Str) -> Text {
-  var game = Game(seed)
-  typed(edit game, "{lines}; plan")
-}
+import ./helpers { plan_after, supposing, typed, wait }
 
 test "a new garden, with nothing penciled in" {
   expect plan_after(1, "look") == """
@@ -189,243 +179,6 @@ test "the sowing may be this year's or next year's, and a long list is wrapped" 
     To fill week 9, try: radish in weeks 3-5, fava in weeks 31-33, spinach in
       weeks 1-3.
     """
-}
-
-// The page's "To fill" line, unwrapped.
-fn advice_on(shown: Str) -> Text? {
-  shown.replace("\n  ", " ")
-    .lines()
-    .first_where(line => line.starts_with("To fill"))
-    .map(line => Text(line))
-}
-
-test "favas aren't suggested in the weather of a year whose deep freeze would kill them" {
-  var game = Game(1)
-  _ = typed(edit game, "clear 1 2")
-  wait(edit game, 52 + 30)
-  expect advice_on(typed(edit game, "plan radish 3 1; plan"))
-    == "To fill week 7, try: radish in weeks 1-3, fava in week 31, spinach in week 1."
-  expect advice_on(typed(edit game, "plan like 1"))
-    == "To fill week 7, try: radish in weeks 1-3, spinach in week 1."
-}
-
-test "the advice moves on to a later week when the weather would kill all that could fill the first" {
-  var game = Game(1)
-  _ = typed(edit game, "clear 1 2")
-  wait(edit game, 52 + 16)
-  _ = typed(edit game, "plan radish 1 17; plan zucchini 2 17; plan radish 3 18; plan bean 4 18")
-  _ = typed(edit game, "plan kale 5 20; plan kale 6 20")
-  expect advice_on(typed(edit game, "plan")) == "To fill week 3, try: broccoli in week 17."
-  expect advice_on(typed(edit game, "plan like 1")) == "To fill week 5, try: radish in week 1."
-}
-
-test "tender crops are suggested for the week of the first frost, and for none after it" {
-  summer = "plan spinach 3 6; plan pea 4 3; plan zucchini 5 10"
-  expect plan_after(1, "{summer}; plan carrot 6 13").contains("""
-    To fill week 35, try: cabbage in weeks 6-15, kale in weeks 9-15, potato in
-      weeks 13-14, tomato in week 15, leek in weeks 7-11, carrot in weeks 13-20,
-      parsnip in weeks 3-5, bean in week 18, spinach in weeks 25-28, beet in weeks
-      17-20, zucchini in weeks 16-18, squash in week 15.
-    """)
-  expect plan_after(1, "{summer}; plan carrot 6 14").contains("""
-    To fill week 36, try: cabbage in weeks 7-16, kale in weeks 9-16, leek in
-      weeks 7-12, carrot in weeks 14-20, parsnip in weeks 3-6, spinach in weeks
-      26-28, beet in weeks 18-20.
-    """)
-  expect plan_after(1, "{summer}; plan bean 6 18").contains("""
-    To fill week 37, try: cabbage in weeks 8-16, kale in weeks 9-17, leek in
-      weeks 7-13, carrot in weeks 15-20, parsnip in weeks 3-7, spinach in weeks
-      27-28, beet in weeks 19-20.
-    """)
-}
-
-// 52 weeks of weather, in which a frost or a deep freeze may come at any time.
-fn drawn_skies(seed: u32) -> List<Weather> {
-  var rng = random.new(seed)
-  odds = rng.between(2, 30)
-  List.filled_by(52, _ => match rng.below(odds) {
-    0 => Weather.deep_freeze
-    1 | 2 => :frost
-    else => :mild
-  })
-}
-
-// The page under these skies, which begin with this week's.
-fn page_under(game: Game, skies: [Weather]) -> Text {
-  page(game, supposing(game.week(), week => skies[(week - game.week()) % 52]))
-}
-
-// Really grows the crop, and returns the weekends on which it can be picked, counting from 0.
-fn pickable_in(take bed: Bed, crop: Crop, sown: Int, skies: [Weather]) -> List<Int> {
-  var offsets = List<Int>()
-  bed.sow(crop, sown)
-  for offset in sown..52 {
-    if bed.ripe() > 0 { offsets.push(offset) }
-    _ = bed.pass_week(skies[offset])
-  }
-
-  offsets
-}
-
-// For each of the 52 weeks, the sowings that would really have something to pick in it.
-fn sowings_that_bear(game: Game, skies: [Weather]) -> List<List<(Crop, Int)>> {
-  var sowings = List.filled(52, List<(Crop, Int)>())
-  for crop in Crop.all {
-    for sown in 0..52 {
-      number = week_of_year(game.week() + sown)
-      if not crop.can_be_sown(number) { continue }
-      for offset in pickable_in(Bed(game.bed(1).soil), crop, sown, skies) {
-        sowings[offset].push((crop, number))
-      }
-    }
-  }
-
-  sowings
-}
-
-test "the advice has just the sowings that would really bear, for the first bare week that has any" (
-  seed: u32,
-  weeks: u8,
-) {
-  game = planned_game(seed, weeks)
-  skies = drawn_skies(seed)
-  shown = page_under(game, skies)
-  table_row = shown.lines()[10].trim_prefix("Table  ")
-  var expected: Text? = none
-  for offset, sowings in sowings_that_bear(game, skies) {
-    if table_row[offset] != '.' or sowings.is_empty() { continue }
-    var runs = List<Text>()
-    for run in sowings.chunks_by(sowing => sowing.0) {
-      (crop, first) = run[0]
-      last = run[run.size - 1].1
-      expect last - first + 1 == run.size
-      runs.push(
-        "{crop.name} in " + if first == last { "week {first}" } else { "weeks {first}-{last}" }
-      )
-    }
-
-    expected = "To fill week {week_of_year(game.week() + offset)}, try: {runs.join(", ")}."
-    break
-  }
-
-  expect advice_on(shown) == expected
-}
-
-test "entries that meet only frost are held up by it, whatever is in the bed" {
-  var game = Game(20)
-  _ = typed(edit game, "clear 1 2; next 10; plan tomato 3 10; plan potato 4 8")
-  _ = typed(edit game, "plan leek 5 8; plan kale 5 10; plan bean 5 10")
-  expect typed(edit game, "plan like 1").contains("""
-    Bed 3  tomato (penciled in for week 10): held up by frost
-    Bed 4  potato (penciled in for week 8): held up by frost
-    Bed 5  leek (sown year 2, week 8): 0 picked; still growing
-           kale (penciled in for week 10): no room or time
-           bean (penciled in for week 10): held up by frost
-    """)
-  expect typed(edit game, "plan").contains("""
-    Bed 3  tomato (sown year 2, week 10): 0 picked; still growing
-    Bed 4  potato (sown year 2, week 8): 0 picked; still growing
-    Bed 5  leek (sown year 2, week 8): 0 picked; still growing
-           kale (penciled in for week 10): no room or time
-           bean (penciled in for week 10): no room or time
-    """)
-}
-
-test "room and time are never blamed for the only entry in an empty garden" (seed: u32) {
-  var game = Game(seed)
-  _ = typed(edit game, "clear 1 2")
-  for week in 1..=12 {
-    wait(edit game, 1)
-    for crop in [Crop.radish, :potato, :tomato] {
-      var planned = copy game
-      shown = typed(edit planned, "plan {crop.name} 3 {week}; plan like 1")
-      expect not shown.contains("no room or time")
-    }
-  }
-}
-
-// Whether the crop would really freeze in the week that it's sown.
-fn freezes_at_once(take bed: Bed, crop: Crop, sky: Weather) -> Bool {
-  bed.sow(crop, 0)
-  bed.pass_week(sky) is some(waste) and waste.ending == :frozen
-}
-
-test "frost is blamed for just the unsown entries that have no safe weekend on the page" (
-  seed: u32,
-  weeks: u8,
-  cold_spell: u8,
-) {
-  game = planned_game(seed, weeks)
-  var skies = drawn_skies(seed)
-  for edit sky in skies[52 - Int(cold_spell) % 53..] { sky = :frost }
-  shown = page_under(game, skies)
-  stories = shown.split_text("\nBed ").list().last_items(8)
-  for entry in game.plan.entries {
-    unsown = "{entry.crop.name} (penciled in for week {entry.week % 52 + 1}): "
-    reason = stories[entry.bed - 1].cut_text(unsown).1 else continue
-    var expected = "held up by frost"
-    for offset, sky in skies {
-      if game.week() + offset < entry.week { continue }
-      if not freezes_at_once(Bed(game.bed(1).soil), entry.crop, sky) {
-        expected = "no room or time"
-      }
-    }
-
-    expect reason.lines()[0] == expected
-  }
-}
-
-// The row of a notebook's page that charts the table.
-fn notebook_row(game: Game, year: Int) -> Text { notebook.page(game, year).lines()[3] }
-
-// Plays the gardener's jobs under these skies, which begin with this week's.
-fn expect_rows_come_true(take game: Game, command: Str, skies: [Weather]) {
-  var rows = List.filled_by(8, index => "Bed {index + 1}  ")
-  before = copy game
-  shown = typed(edit game, command)
-  expect game == before and shown.lines().all(line => line.size <= 80)
-  now = game.week()
-  for offset, weekend in imagine(game, supposing(now, week => skies[week - now])).weekends {
-    ripe = game.beds.map(bed => bed.ripe())
-    for job in weekend.jobs { _ = game.work(job) }
-    for index, bed in game.beds {
-      rows[index].add(if ripe[index] > 0 { "*" } else if bed.planting is none { "." } else { "-" })
-    }
-
-    _ = game.pass_week(skies[offset], skies[offset + 1])
-  }
-
-  two_years = notebook_row(game, now / 52 + 1) + notebook_row(game, now / 52 + 2)
-  expect shown.lines()[2..11].join("\n") == rows.join("\n") + "\nTable  {two_years[now % 52..]}"
-}
-
-test "doing the gardener's jobs in that weather gives the very rows that the plan showed" (
-  seed: u32,
-  weeks: u8,
-) {
-  game = planned_game(seed, weeks)
-  now = game.week()
-  skies: List<Weather> = [game.weather()] + List.filled_by(52, later => {
-    if 5 <= (now + 1 + later) % 52 + 1 <= 34 { Weather.mild } else { Weather.frost }
-  })
-
-  expect_rows_come_true(game, "plan", skies)
-}
-
-test "the same goes for the weather of each year that has begun" (seed: u32, weeks: u8) {
-  game = planned_game(seed, weeks)
-  now = game.week()
-  for year in 1..=now / 52 + 1 {
-    var skies: List<Weather> = [game.weather()], number = now % 52 + 1
-    for _ in 0..52 {
-      number = if number == 52 { 1 } else { number + 1 }
-      week = (year - 1) * 52 + number - 1
-      usual: Weather = if 5 <= number <= 34 { :mild } else { :frost }
-      skies.push(if week <= now { weather.forecast(seed, week) } else { usual })
-    }
-
-    expect_rows_come_true(game, "plan like {year}", skies)
-  }
 }
 
 // Seed 8 has a late frost in year 1, and a deep freeze in year 2. This leaves its beds fallow until

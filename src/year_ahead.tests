@@ -1,6 +1,7 @@
 import ./commands
 import ./crops { Crop }
 import ./helpers { planned_game, supposing, typed }
+import ./notebook
 
 // The jobs that the gardener would do this weekend, in seed 1's garden after these lines.
 fn jobs_after(lines: Str) -> List<Job> {
@@ -125,4 +126,57 @@ test "given the real weather, the gardener's year is the one that a player gets 
   }
 
   expect game == year.after
+}
+
+// The row of a notebook's page that charts the table.
+fn notebook_row(game: Game, year: Int) -> Text { notebook.page(game, year).lines()[3] }
+
+// Plays the gardener's jobs under these skies, which begin with this week's.
+fn expect_rows_come_true(take game: Game, command: Str, skies: [Weather]) {
+  var rows = List.filled_by(8, index => "Bed {index + 1}  ")
+  before = copy game
+  shown = typed(edit game, command)
+  expect game == before and shown.lines().all(line => line.size <= 80)
+  now = game.week()
+  for offset, weekend in imagine(game, supposing(now, week => skies[week - now])).weekends {
+    ripe = game.beds.map(bed => bed.ripe())
+    for job in weekend.jobs { _ = game.work(job) }
+    for index, bed in game.beds {
+      rows[index].add(if ripe[index] > 0 { "*" } else if bed.planting is none { "." } else { "-" })
+    }
+
+    _ = game.pass_week(skies[offset], skies[offset + 1])
+  }
+
+  two_years = notebook_row(game, now / 52 + 1) + notebook_row(game, now / 52 + 2)
+  expect shown.lines()[2..11].join("\n") == rows.join("\n") + "\nTable  {two_years[now % 52..]}"
+}
+
+test "doing the gardener's jobs in usual weather gives the very rows that the plan showed" (
+  seed: u32,
+  weeks: u8,
+) {
+  game = planned_game(seed, weeks)
+  now = game.week()
+  skies: List<Weather> = [game.weather()] + List.filled_by(52, later => {
+    if 5 <= (now + 1 + later) % 52 + 1 <= 34 { Weather.mild } else { Weather.frost }
+  })
+
+  expect_rows_come_true(game, "plan", skies)
+}
+
+test "the plan's rows come true in the weather of each year that has begun" (seed: u32, weeks: u8) {
+  game = planned_game(seed, weeks)
+  now = game.week()
+  for year in 1..=now / 52 + 1 {
+    var skies: List<Weather> = [game.weather()], number = now % 52 + 1
+    for _ in 0..52 {
+      number = if number == 52 { 1 } else { number + 1 }
+      week = (year - 1) * 52 + number - 1
+      usual: Weather = if 5 <= number <= 34 { :mild } else { :frost }
+      skies.push(if week <= now { weather.forecast(seed, week) } else { usual })
+    }
+
+    expect_rows_come_true(game, "plan like {year}", skies)
+  }
 }
