@@ -96,51 +96,6 @@ pub fn Game.numbers_where(self, is_wanted: fn(Bed) -> Bool) -> List<BedNumber> {
   numbers
 }
 
-spec fn Game.basket_saves(self, number: BedNumber) -> Int {
-  min(@bed(number).at_risk(@weather()), 20)
-}
-
-spec fn Game.baskets_save(self, numbers: [BedNumber]) -> Int {
-  numbers.sum(number => @basket_saves(number))
-}
-
-// The ripe beds, beginning with the one where a basket saves the most. Ties go to the lowest bed.
-pub fn Game.ripe_beds_by_risk(self) -> List<BedNumber> {
-  claim every index in 0..8 {
-    result.count(number => number == index + 1) == Int(@beds[index].ripe() > 0)
-  }
-
-  claim result.sorted((a, b) => {
-    @basket_saves(a) > @basket_saves(b) or (@basket_saves(a) == @basket_saves(b) and a < b)
-  })
-
-  // No choice of ripe beds that there's time for saves more than the first of these do.
-  claim every is_chosen: [Bool; 8] {
-    chosen = result.filter(number => is_chosen[number - 1])
-    if chosen.size <= @hours_left {
-      @baskets_save(chosen) <= @baskets_save(result[..min(@hours_left, result.size)])
-    }
-  } by {
-    first_beds_save_most(self, result, is_chosen, @hours_left)
-  }
-
-  weather = @weather()
-  savings = @beds.map(bed => min(bed.at_risk(weather), basket_size))
-  @numbers_where(bed => bed.ripe() > 0).sorted_by(number => (-savings[number - 1], number))
-}
-
-proof fn first_beds_save_most(game: Game, order: [BedNumber], is_chosen: [Bool; 8], hours: Int) {
-  require order.sorted((a, b) => game.basket_saves(a) > game.basket_saves(b))
-  claim if order.filter(number => is_chosen[number - 1]).size <= hours {
-    game.baskets_save(order.filter(number => is_chosen[number - 1]))
-      <= game.baskets_save(order[..min(hours, order.size)])
-  }
-
-  if order.last() is some(last) {
-    first_beds_save_most(game, order[..order.size - 1], is_chosen, hours - Int(is_chosen[last - 1]))
-  }
-}
-
 pub fn Game.fresh_portions(self, crop: Crop) -> Size {
   @larder.stored.count(portion => portion.is_fresh(crop))
 }

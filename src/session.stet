@@ -6,6 +6,7 @@ import ./calendar
 import ./commands { Command, Verb }
 import ./crops { preserve_for, sowing_weeks }
 import ./game { BedNews, Count, Game, Job, Refusal, WeekReport, generous_gift }
+import ./harvest_order { ripe_beds_by_risk }
 import ./kitchen
 import ./larder { appetite }
 import ./notebook
@@ -245,7 +246,7 @@ pub fn reply(edit game: Game, command: Command) -> Text {
   match command {
     :work(jobs) => work(edit game, jobs)
     :harvest_all => {
-      ripe = game.ripe_beds_by_risk()
+      ripe = ripe_beds_by_risk(game)
       if ripe.is_empty() { return "Nothing is ripe." }
       work(edit game, ripe.map(number => Job.harvest(number)))
     }
