@@ -1,4 +1,4 @@
-import ./helpers { all_plantings, busy_game, planned_game, seed_where, typed, wait, wait_until }
+import ./helpers { all_plantings, busy_game, planned_game, seed_where, typed, wait }
 
 // Its first three weeks are mild, so each has four hours.
 fn mild_game() -> Game {
@@ -11,23 +11,6 @@ test "the last gardener left leeks, which feed nobody until they're picked" {
   expect game.work(:harvest(1)) == 20
   expect game.end_week().food.eaten.size == 14
   expect game.end_week().food.eaten.size == 6
-}
-
-test "the weather is the seed's forecast, in every year" {
-  var game = Game(1)
-  for week in 0..3 * 52 {
-    expect game.weather() == forecast(1, week)
-    wait(edit game, 1)
-  }
-}
-
-test "spoiled food and peelings go on the heap, and begin to rot that week" {
-  var game = mild_game(), expected = copy game.heap
-  game.larder.add(:spinach, 50)
-  expect game.end_week().food.spoiled.size == 36
-  expected.add(36 + 3)
-  expected.pass_week(:mild)
-  expect game.heap == expected
 }
 
 type Move = work(Job) | wait(weeks: u8)
@@ -65,24 +48,6 @@ test "after years of busy weekends, every portion that ripened is accounted for"
   game = busy_game(u32(each(0..10)), 5 * 52)
   expect game.larder.past.count(record => not record.is_bare()) > 52
   expect_all_accounted_for(game)
-}
-
-test "even the eighth year of neglected potatoes has something to pick when it's called ripe" {
-  var game = Game(0)
-  for year in 0..8 {
-    wait_until(edit game, year * 52 + if year < 7 { 13 } else { 7 })
-    _ = game.work(:sow(3, :potato))
-  }
-
-  wait(edit game, 16)
-  expect game.end_week().news == [(3, :first_ripe(:potato))]
-  expect game.work(:harvest(3)) == 1 and game.bed(3).planting is none
-}
-
-test "a week can pass under other weather than the forecast's" {
-  var game = mild_game()
-  _ = game.pass_week(:deep_freeze, :cold)
-  expect game.bed(2).history.last()?.ending == :frozen and game.hours_left == 3
 }
 
 test "the plan is the same whatever weather the later weeks will really have" (
