@@ -1,5 +1,5 @@
-// The whole game: what the player may do in a weekend, and what happens in the week that follows.
-part game/jobs, game/week
+// The whole state of a game. Only this module can change it, and each way to do so has a part.
+part game/new_garden, game/jobs, game/entries, game/week
 
 import bytes { Bytes }
 import random
@@ -33,29 +33,6 @@ pub type Game {
 }
 
 pub Game is Bytes { is_saved = true }
-
-// A bed in which the last gardener sowed a crop some weeks ago.
-fn leave_crop(edit bed: Bed, crop: Crop, weeks_ago: Size) {
-  bed.sow(crop, -weeks_ago)
-  for _ in 0..weeks_ago { _ = bed.pass_week(:cold) }
-}
-
-pub fn Game.new(seed: u32) -> Game {
-  claim result.larder == Larder() and result.hours_left == result.weather().hours
-
-  var rng = random.new(seed)
-  var beds = [Bed(Soil.inherited(edit rng)); 8]
-  for edit bed in beds[1..] { bed = Bed(Soil.inherited(edit rng)) }
-  leave_crop(edit beds[0], :leek, 37)
-  leave_crop(edit beds[1], :broccoli, 34)
-  Game {
-    seed,
-    beds,
-    larder: Larder(),
-    heap: CompostHeap.inherited(),
-    hours_left: forecast(seed, 0).hours,
-  }
-}
 
 pub fn Game.week(self) -> Size { @larder.week() }
 
@@ -98,43 +75,4 @@ spec fn newly_unpicked(before: Bed, after: Bed, week: Week) -> List<Unpicked> {
   planting = before.planting else return []
   portions = Size.of(after.rotted() - before.rotted()) else return []
   if portions == 0 { [] } else { [Unpicked { week, crop: planting.crop, portions }] }
-}
-
-// All but the entries is the same: the hours, the beds, the food, the heap and every record.
-pub spec fn Game.differs_only_in_plan(self, other: Game) -> Bool {
-  identical(self, Game { ..other, plan: @plan })
-}
-
-// Makes an entry for the next time that the week comes, and returns it.
-pub fn Game.pencil_in(edit self, number: BedNumber, crop: Crop, week: WeekOfYear) -> Entry {
-  claim @differs_only_in_plan(old self)
-  claim succeeds == (crops.sowing_weeks(crop).0 <= week <= crops.sowing_weeks(crop).1)
-  claim if fails { @plan == old @plan }
-  claim if succeeds {
-    @week() <= result.week < @week() + 52
-      and result.week % 52 + 1 == week
-      and result.bed == number
-      and result.crop == crop
-  }
-
-  claim if succeeds {
-    is_permutation(
-      @plan.entries,
-      (old @plan.entries).filter(entry => entry.bed != number or entry.crop != crop) + [result],
-    )
-  }
-
-  if not crop.can_be_sown(week) { fail Refusal.out_of_season(crop) }
-  entry = Entry { week: calendar.next_time(week, @week()), bed: number, crop }
-  @plan.add(entry)
-  entry
-}
-
-// Returns whether there was such an entry.
-pub fn Game.rub_out(edit self, number: BedNumber, crop: Crop) -> Bool {
-  claim @differs_only_in_plan(old self)
-  claim @plan.entries
-    == (old @plan.entries).filter(entry => entry.bed != number or entry.crop != crop)
-
-  @plan.rub_out(number, crop)
 }
