@@ -20,8 +20,9 @@ pub type Command =
   | help
   | quit
 
-pub type Mistake = unknown_verb | unknown_crop | no_such_bed | usage(Verb) | plan_like_usage
+pub type Mistake = unknown_verb | unknown_crop | no_such_bed | usage(Verb)
 
+// The rows of the help, in order. An underscore in a verb's name is typed as a space.
 pub table Verb | operands: Str     | purpose: Str {
   sow          | "CROP BED..."     | "sow an empty bed (1 hour, or 2 if it's overgrown)"
   weed         | "BED..."          | "pull the weeds (1 hour, or 2 if it's overgrown)"
@@ -32,6 +33,7 @@ pub table Verb | operands: Str     | purpose: Str {
   give         | "CROP [N]"        | "give a neighbor N portions, or all that's fresh"
   next         | "[N]"             | "let a week pass, or up to N if nothing needs you"
   plan         | "[CROP BED WEEK]" | "pencil in a sowing; by itself, see the year ahead"
+  plan_like    | "YEAR"            | "see the year ahead in the weather that you had in YEAR"
   unplan       | "CROP BED"        | "rub out a sowing that you penciled in"
   look         | "[BED]"           | "see the garden, or one bed and its history"
   soil         | ""                | "compare the beds' nutrients, weed seeds and pests"
@@ -42,9 +44,7 @@ pub table Verb | operands: Str     | purpose: Str {
   quit         | ""                | "leave the garden"
 }
 
-pub fn Verb.usage(self) -> Text { "{@name} {@operands}".trim() }
-
-pub const plan_like_form = "plan like YEAR"
+pub fn Verb.usage(self) -> Text { "{@name.replace("_", " ")} {@operands}".trim() }
 
 fn parse_crop(word: Str) -> Crop {
   Crop.all.first_where(crop => word.strip_prefix(crop.name) is some("" | "s" | "es"))
@@ -77,19 +77,21 @@ fn parse_sowing(words: [Str]) -> Command {
   for_each_bed(words.filter(word => word != name), bed => :sow(bed, crop))
 }
 
-fn parse_plan_like(words: [Str]) -> Command {
-  [word] = words else fail Mistake.plan_like_usage
-  year = parse_count(:plan, word) catch _ { fail Mistake.plan_like_usage }
-  :look_ahead(year)
+// Returns the verb that the words begin with, and its operands. An empty line looks at the garden.
+fn parse_verb(words: [Str]) -> (Verb, [Str]) {
+  match words {
+    [] => (:look, words)
+    ["n", ..] => (:next, words[1..])
+    ["plan", "like", ..] => (:plan_like, words[2..])
+    [word, ..] if not word.has('_') and Verb.from_name(word) is some(verb) => (verb, words[1..])
+    else => fail Mistake.unknown_verb
+  }
 }
 
-// An empty line looks at the garden.
 pub fn parse(line: Str) -> Command {
   lowered = line.lower_ascii()
   words = lowered.words().list()
-  first = words.first() else return :look
-  verb = if first == "n" { Verb.next } else { Verb.from_name(first) else fail Mistake.unknown_verb }
-  operands = words[1..]
+  (verb, operands) = parse_verb(words)
   match (verb, operands) {
     (:sow, [_, _, ..]) => parse_sowing(operands)
     (:weed, [_, ..]) => for_each_bed(operands, bed => :weed(bed))
@@ -103,7 +105,7 @@ pub fn parse(line: Str) -> Command {
     (:next, []) => :next(1)
     (:next, [weeks]) => :next(parse_count(verb, weeks))
     (:plan, []) => :look_ahead(none)
-    (:plan, ["like", ..]) => parse_plan_like(operands[1..])
+    (:plan_like, [year]) => :look_ahead(parse_count(verb, year))
     (:plan, [crop, bed, week]) => :pencil_in(parse_crop(crop), parse_bed(bed), parse_week(week))
     (:unplan, [crop, bed]) => :rub_out(parse_crop(crop), parse_bed(bed))
     (:look, []) => :look
@@ -126,6 +128,5 @@ pub fn Mistake.message(self) -> Text {
     :unknown_crop => "That isn't a crop. For the list, type: almanac"
     :no_such_bed => "The beds are numbered 1 to 8."
     :usage(verb) => "Type it like this: {verb.usage()}"
-    :plan_like_usage => "Type it like this: {plan_like_form}"
   }
 }

@@ -15,7 +15,7 @@ expect parse("plan") == :look_ahead(none) and parse("Plan LEEKS 3 52") == :penci
 expect parse(each("plan like 2", "PLAN LIKE 2")) == :look_ahead(2)
 expect parse("unplan leek 3") == :rub_out(:leek, 3)
 
-expect parse("dance") fails :unknown_verb
+expect parse(each("dance", "plan_like 1", "like 1")) fails :unknown_verb
 expect parse("sow peanuts 1") fails :unknown_crop
 expect parse(each("weed 0", "weed 1 9", "look -1", "harvest kale", "sow pea 9")) fails :no_such_bed
 expect parse(each("sow", "sow pea", "sow 1 2", "sow pea bean 1")) fails :usage(:sow)
@@ -30,12 +30,12 @@ expect parse(
 
 expect parse(each("plan 1", "plan likes 1", "plan 1 like")) fails :usage(:plan)
 
-expect parse(
-  "plan like {each("", "0", "-1", "1.5", "leek", "1 2", "1 2 3")}"
-) fails :plan_like_usage
+expect parse("plan like {each("", "0", "-1", "1.5", "leek", "1 2", "1 2 3")}") fails :usage(
+  :plan_like
+)
 
 expect Mistake.usage(:plan).message() == "Type it like this: plan [CROP BED WEEK]"
-expect Mistake.plan_like_usage.message() == "Type it like this: plan like YEAR"
+expect Mistake.usage(:plan_like).message() == "Type it like this: plan like YEAR"
 expect parse(each("unplan", "unplan leek", "unplan leek 3 8")) fails :usage(:unplan)
 
 test "each crop is known by its own name" {
@@ -44,5 +44,5 @@ test "each crop is known by its own name" {
 }
 
 test "no line makes the reader panic" (verb: Verb, rest: Text) {
-  _ = parse("{verb.name} {rest}") catch _ { Command.help }
+  _ = parse("{verb.name.replace("_", " ")} {rest}") catch _ { Command.help }
 }

@@ -32,11 +32,7 @@ pub const welcome = """
   """
 
 fn help() -> Text {
-  var rows: List<List<Text>> = Verb.all.map(verb => [verb.usage(), verb.purpose])
-  rows.insert(Int(Verb.plan) + 1, [
-    commands.plan_like_form,
-    "see the year ahead in the weather that you had in YEAR",
-  ])
+  rows: List<List<Text>> = Verb.all.map(verb => [verb.usage(), verb.purpose])
   unicode.format_table(rows, []) + """
 
     Name a bed or a crop twice to do the job twice. You can type n for next.
