@@ -22,29 +22,27 @@ pub type Command =
 
 pub type Mistake = unknown_verb | unknown_crop | no_such_bed | usage(Verb)
 
-// The rows of the help, in order. An underscore in a verb's name is typed as a space.
-pub table Verb | operands: Str     | purpose: Str {
-  sow          | "CROP BED..."     | "sow an empty bed (1 hour, or 2 if it's overgrown)"
-  weed         | "BED..."          | "pull the weeds (1 hour, or 2 if it's overgrown)"
-  compost      | "BED..."          | "spread a barrow of compost (1 hour)"
-  harvest      | "[BED...]"        | "pick a basket (1 hour); by itself, from each ripe bed"
-  clear        | "BED..."          | "pull up a crop and compost it (1 hour)"
-  preserve     | "CROP..."         | "preserve a batch, so that it keeps for months (1 hour)"
-  give         | "CROP [N]"        | "give a neighbor N portions, or all that's fresh"
-  next         | "[N]"             | "let a week pass, or up to N if nothing needs you"
-  plan         | "[CROP BED WEEK]" | "pencil in a sowing; by itself, see the year ahead"
-  plan_like    | "YEAR"            | "see the year ahead in the weather that you had in YEAR"
-  unplan       | "CROP BED"        | "rub out a sowing that you penciled in"
-  look         | "[BED]"           | "see the garden, or one bed and its history"
-  soil         | ""                | "compare the beds' nutrients, weed seeds and pests"
-  larder       | ""                | "see what's stored, and how long it will last"
-  almanac      | "[CROP]"          | "read about the crops"
-  notebook     | "[YEAR]"          | "read a year's gluts, gaps and bed histories"
-  help         | ""                | "see this list"
-  quit         | ""                | "leave the garden"
+// The rows of the help, in order.
+pub table Verb | usage: Str             | purpose: Str {
+  sow          | "sow CROP BED..."      | "sow an empty bed (1 hour, or 2 if it's overgrown)"
+  weed         | "weed BED..."          | "pull the weeds (1 hour, or 2 if it's overgrown)"
+  compost      | "compost BED..."       | "spread a barrow of compost (1 hour)"
+  harvest      | "harvest [BED...]"     | "pick a basket (1 hour); by itself, from each ripe bed"
+  clear        | "clear BED..."         | "pull up a crop and compost it (1 hour)"
+  preserve     | "preserve CROP..."     | "preserve a batch, so that it keeps for months (1 hour)"
+  give         | "give CROP [N]"        | "give a neighbor N portions, or all that's fresh"
+  next         | "next [N]"             | "let a week pass, or up to N if nothing needs you"
+  plan         | "plan [CROP BED WEEK]" | "pencil in a sowing; by itself, see the year ahead"
+  plan_like    | "plan like YEAR"       | "see the year ahead in the weather that you had in YEAR"
+  unplan       | "unplan CROP BED"      | "rub out a sowing that you penciled in"
+  look         | "look [BED]"           | "see the garden, or one bed and its history"
+  soil         | "soil"                 | "compare the beds' nutrients, weed seeds and pests"
+  larder       | "larder"               | "see what's stored, and how long it will last"
+  almanac      | "almanac [CROP]"       | "read about the crops"
+  notebook     | "notebook [YEAR]"      | "read a year's gluts, gaps and bed histories"
+  help         | "help"                 | "see this list"
+  quit         | "quit"                 | "leave the garden"
 }
-
-pub fn Verb.usage(self) -> Text { "{@name.replace("_", " ")} {@operands}".trim() }
 
 fn parse_crop(word: Str) -> Crop {
   Crop.all.first_where(crop => word.strip_prefix(crop.name) is some("" | "s" | "es"))
@@ -83,7 +81,7 @@ fn parse_verb(words: [Str]) -> (Verb, [Str]) {
     [] => (:look, words)
     ["n", ..] => (:next, words[1..])
     ["plan", "like", ..] => (:plan_like, words[2..])
-    [word, ..] if not word.has('_') and Verb.from_name(word) is some(verb) => (verb, words[1..])
+    [word, ..] if Verb.from_name(word) is some(verb) and verb != :plan_like => (verb, words[1..])
     else => fail Mistake.unknown_verb
   }
 }
@@ -127,6 +125,6 @@ pub fn Mistake.message(self) -> Text {
     :unknown_verb => "That isn't a command. For the list, type: help"
     :unknown_crop => "That isn't a crop. For the list, type: almanac"
     :no_such_bed => "The beds are numbered 1 to 8."
-    :usage(verb) => "Type it like this: {verb.usage()}"
+    :usage(verb) => "Type it like this: {verb.usage}"
   }
 }

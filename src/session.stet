@@ -32,7 +32,7 @@ pub const welcome = """
   """
 
 fn help() -> Text {
-  rows: List<List<Text>> = Verb.all.map(verb => [verb.usage(), verb.purpose])
+  rows: List<List<Text>> = Verb.all.map(verb => [verb.usage, verb.purpose])
   unicode.format_table(rows, []) + """
 
     Name a bed or a crop twice to do the job twice. You can type n for next.
