@@ -7,7 +7,7 @@ import ./bed { Bed, BedNumber, Waste }
 import ./calendar { Week, WeekOfYear }
 import ./compost { CompostHeap }
 import ./crops { Crop, Family, preserve_for }
-import ./larder { Larder, FoodRecord, count_of }
+import ./larder { FoodRecord, Larder, count_of }
 import ./plan { Entry, Plan }
 import ./soil { Soil, seeding_cover }
 import ./weather { Weather, forecast }

@@ -4,7 +4,6 @@ import ./bed { BedNumber }
 import ./bed_stories { bed_entry, life_story }
 import ./calendar { week_of_year, weeks_per_year }
 import ./game { Game }
-import ./plan { Entry }
 import ./supposed_weather { SupposedWeather, WeatherRecord }
 import ./weather { kills }
 import ./wording { short_date, wrapped }
@@ -35,10 +34,6 @@ fn advice_line(found: Advice) -> Text {
   wrapped("To fill week {week_of_year(found.bare_week)}, try: {sowings.join(", ")}.")
 }
 
-fn was_sown(entry: Entry, year: Year) -> Bool {
-  year.weekends.any(weekend => weekend.jobs.has(:sow(entry.bed, entry.crop)))
-}
-
 // The bed's crops from today's on, and then its entries that weren't sown.
 fn stories_ahead(
   game: Game,
@@ -49,7 +44,7 @@ fn stories_ahead(
   already_gone = game.bed(number).history.size
   var stories = year.after.bed(number).lives()[already_gone..].map(life => life_story(life))
   for entry in game.plan.entries {
-    if entry.bed == number and not was_sown(entry, year) {
+    if entry.bed == number and not year.has_sown(entry) {
       week = week_of_year(entry.week)
       reason = if advice.is_held_up(entry, supposed) {
         "held up by frost"

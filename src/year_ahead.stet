@@ -13,7 +13,7 @@ import ./weather { Weather }
 const weedy_cover = 30
 
 // The beds that have a crop, beginning with the one that has the fewest weeks left.
-fn harvest_order(game: Game) -> List<BedNumber> {
+fn planted_by_weeks_left(game: Game) -> List<BedNumber> {
   game.numbers_where(bed => bed.planting is not none).sorted_by(number => {
     game.bed(number).planting?.weeks_left() else panic("the bed has a crop")
   })
@@ -29,7 +29,7 @@ fn is_pressing(game: Game, number: BedNumber, weather: Weather, due: [Entry]) ->
 // The jobs that the gardener would like to do now, with the first choice first.
 fn wishes(game: Game, weather: Weather) -> List<Job> {
   due = game.plan.due(game.week(), weather)
-  planted = harvest_order(game)
+  planted = planted_by_weeks_left(game)
   var jobs = List<Job>()
   if game.larder.stored.is_empty() {
     for number in planted { jobs.push(:harvest(number)) }
@@ -95,6 +95,10 @@ fn work_weekend(edit game: Game, weather: Weather) -> Weekend {
 
 // `after` is the game as the last of the weeks left it.
 pub data Year { weekends: List<Weekend>, after: Game }
+
+pub fn Year.has_sown(self, entry: Entry) -> Bool {
+  @weekends.any(weekend => weekend.jobs.has(:sow(entry.bed, entry.crop)))
+}
 
 // The game after a player has done each weekend's jobs, and let its week pass.
 spec fn after_weeks(start: Game, weekends: [Weekend], supposed: SupposedWeather) -> Game? {

@@ -1,5 +1,4 @@
-// The chart of up to 52 weeks at the table, and its gaps, which the notebook and the plan both
-// show.
+// The chart of a year at the table, and its gaps, which the notebook and the plan both show.
 import ./calendar { Week, describe_span, week_of_year, weeks_per_year }
 import ./larder { FoodRecord, appetite }
 import ./wording { listing }
