@@ -10,7 +10,7 @@
 7. Unless I clear the bed myself, I never lose ripe food from it without a warning about that bed on
    that weekend's garden page. If it says that N portions will rot and I do nothing more, exactly N
    do.
-8. `next N` never takes me past such a weekend, or a due entry, unseen.
+8. `next N` never takes me past a loss of ripe food, or a due entry, without showing that weekend.
 9. After `harvest` by itself, my beds lose no more ripe food this week than they would with any
    other choice of beds, a basket from each, in the same hours.
 10. Planning, in any year's weather, costs no hours and changes nothing but the entries that I make

@@ -74,9 +74,10 @@ Growing weather is anything but cold, frost or a deep freeze. Only then do crops
 pests multiply and the compost heap rot.
 
 Each plant family has a pest. It grows by 8% in a week of growing weather while that family is in
-the bed, and otherwise shrinks by 1.25%, though it never dies out. So a crop that stands for only a
-few growing weeks a year brings trouble slowly, or never. In a healthy bed, eight such weeks a year
-take over a decade to cost a tenth of the crop, and one radish crop a year never does.
+the bed, up to what the soil holds. Otherwise it shrinks by 1.25%, rounded down, so it never dies
+out. A crop that stands for only a few growing weeks a year therefore brings trouble slowly, or
+never. In a healthy bed, eight such weeks a year take over a decade to cost a tenth of the crop, and
+one radish crop a year never does.
 
 ## Planning
 
